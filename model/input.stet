@@ -1,0 +1,17 @@
+// Checks the numbers that come from C. They arrive as plain Ints and floats, because a value that
+// broke a type's range would abort the caller, and a faulty sensor mustn't be able to do that.
+
+// Names the number that was refused.
+pub type Field = surface_m2 | rim_mm | skimmer_mm | wall_intake_mm | refill_mm | start_liters
+
+// The field had to be from `low` to `high`, inclusive.
+pub data OutOfRange { field: Field, low: F64, high: F64 }
+
+// Returns the field's name, for a log. The text is static, and has no zero byte after it.
+export fn Field.label(self) -> Str { @name }
+
+pub fn check_whole(field: Field, value: Int, low: Int, high: Int) fails OutOfRange {
+  claim succeeds == (low <= value <= high)
+
+  if not low <= value <= high { fail OutOfRange { field, low: F64(low), high: F64(high) } }
+}
