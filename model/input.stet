@@ -2,7 +2,16 @@
 // broke a type's range would abort the caller, and a faulty sensor mustn't be able to do that.
 
 // Names the number that was refused.
-pub type Field = surface_m2 | rim_mm | skimmer_mm | wall_intake_mm | refill_mm | start_liters
+pub type Field =
+  | surface_m2
+  | rim_mm
+  | skimmer_mm
+  | wall_intake_mm
+  | refill_mm
+  | start_liters
+  | tap_liters_per_minute
+  | seconds
+  | rain_mm_per_hour
 
 // The field had to be from `low` to `high`, inclusive.
 pub data OutOfRange { field: Field, low: F64, high: F64 }
@@ -14,4 +23,11 @@ pub fn check_whole(field: Field, value: Int, low: Int, high: Int) fails OutOfRan
   claim succeeds == (low <= value <= high)
 
   if not low <= value <= high { fail OutOfRange { field, low: F64(low), high: F64(high) } }
+}
+
+// NaN is in no range, so it's refused too.
+pub fn check(field: Field, value: F64, low: F64, high: F64) fails OutOfRange {
+  claim succeeds == (low <= value <= high)
+
+  if not low <= value <= high { fail OutOfRange { field, low, high } }
 }

@@ -1,0 +1,14 @@
+test "the count stays within half a liter of what has flowed" (milliliters: List<u16>) {
+  var meter = Meter.new(), counted = 0, flowed = 0
+  for amount in milliliters {
+    counted += meter.count(F64(amount) / 1000.0)
+    flowed += amount
+    expect (counted * 1000 - flowed).abs() <= 500
+  }
+}
+
+test "a trickle adds up" {
+  var meter = Meter.new(), counted = 0
+  for _ in 0..3000 { counted += meter.count(0.001) }
+  expect counted == 3
+}

@@ -1,0 +1,30 @@
+// The pool, weather and controls that the tests begin from.
+
+import ../model/controls { Controls }
+import ../model/water { Basin }
+import ../model/weather { Weather }
+import ../pool { Design, Pool, Start }
+
+pub const minute = 60
+pub const hour = 3600
+
+// 8 m by 4 m, which holds 32 liters for each millimeter.
+pub const design = Design {
+  basin: Basin {
+    surface_m2: 32,
+    rim_mm: 1500,
+    skimmer_mm: 1320,
+    wall_intake_mm: 1000,
+    refill_mm: 1350,
+  },
+  tap_liters_per_minute: 15.0,
+}
+
+pub const start = Start { liters: 1400 * 32 }
+
+// Nothing falls into the pool in this weather.
+pub const still = Weather { rain_mm_per_hour: 0.0 }
+
+pub const idle = Controls {}
+
+pub fn pool_with(liters: Int) -> Pool { Pool.new(design, Start { ..start, liters }) }
