@@ -1,0 +1,16 @@
+// The farmhouse's pool, which is 8 m by 4 m. Put your own numbers here.
+#ifndef FARMHOUSE_H
+#define FARMHOUSE_H
+
+#include "pool.h"
+
+enum { MINUTE = 60, HOUR = 60 * MINUTE, DAY = 24 * HOUR };
+
+static const pool_Design farmhouse = {
+  .basin = {.surface_m2 = 32, .rim_mm = 1500, .skimmer_mm = 1320, .wall_intake_mm = 1000, .refill_mm = 1350},
+  .tap_liters_per_minute = 15,
+};
+
+static const pool_Start first_of_may = {.liters = 1400 * 32};
+
+#endif

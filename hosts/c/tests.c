@@ -1,0 +1,61 @@
+// Tests the library through its C interface.
+#include <math.h>
+#include <stdio.h>
+#include <stdlib.h>
+#include <string.h>
+
+#include "farmhouse.h"
+
+#define EXPECT(condition) expect(condition, #condition, __LINE__)
+
+static void expect(bool is_true, const char *condition, int line) {
+  if (is_true) return;
+  fprintf(stderr, "tests.c:%d: failed: %s\n", line, condition);
+  exit(1);
+}
+
+static const pool_Weather still = {.rain_mm_per_hour = 0};
+static const pool_Controls idle = {.tap_open = false};
+
+static pool_Pool new_pool(const pool_Design *design, const pool_Start *start) {
+  pool_PoolOrOutOfRange made = pool_Pool_new(design, start);
+  EXPECT(made.kind == pool_PoolOrOutOfRange_ok);
+  return made.ok;
+}
+
+static pool_Report run(pool_Pool *pool, int64_t seconds, pool_Weather weather, pool_Controls controls) {
+  pool_ReportOrOutOfRange result = pool_Pool_advance(pool, seconds, &weather, &controls);
+  EXPECT(result.kind == pool_ReportOrOutOfRange_ok);
+  pool_Ledger in = result.ok.ledger;
+  EXPECT(result.ok.liters == in.start + in.rain + in.tap - in.evaporated - in.waste - in.overflow);
+  return result.ok;
+}
+
+static void test_the_tap_fills_the_pool(void) {
+  pool_Pool pool = new_pool(&farmhouse, &first_of_may);
+  EXPECT(run(&pool, HOUR, still, (pool_Controls){.tap_open = true}).ledger.tap == 900);
+}
+
+static void test_a_faulty_sensor_is_named_and_the_pool_carries_on(void) {
+  pool_Pool pool = new_pool(&farmhouse, &first_of_may);
+  pool_Weather faulty = still;
+  faulty.rain_mm_per_hour = NAN;
+
+  pool_ReportOrOutOfRange result = pool_Pool_advance(&pool, HOUR, &faulty, &idle);
+  EXPECT(result.kind == pool_ReportOrOutOfRange_failed);
+  pool_Str label = pool_Field_label(result.failed.field);
+  EXPECT(label.size == strlen("rain_mm_per_hour") && !memcmp(label.data, "rain_mm_per_hour", label.size));
+  EXPECT(pool_Pool_report(&pool).liters == first_of_may.liters);
+  run(&pool, HOUR, still, idle);
+}
+
+static void test_an_empty_design_is_refused(void) {
+  EXPECT(pool_Pool_new(&(pool_Design){0}, &first_of_may).kind == pool_PoolOrOutOfRange_failed);
+}
+
+int main(void) {
+  test_the_tap_fills_the_pool();
+  test_a_faulty_sensor_is_named_and_the_pool_carries_on();
+  test_an_empty_design_is_refused();
+  puts("The C tests passed.");
+}
