@@ -9,6 +9,10 @@ pub type Field =
   | wall_intake_mm
   | refill_mm
   | start_liters
+  | shutoff_kpa
+  | shutoff_watts
+  | max_flow_m3h
+  | max_flow_watts
   | tap_liters_per_minute
   | seconds
   | rain_mm_per_hour
