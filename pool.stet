@@ -4,13 +4,27 @@
 must only panic explicitly
 
 import ./model/controls { Controls }
+import ./model/hydraulics { Circuit, Duty, Pump, PumpState }
 import ./model/input { OutOfRange }
 import ./model/meter { Meter }
+import ./model/totals
 import ./model/water { Basin, Ledger, Water }
 import ./model/weather { Weather }
 
 // The pool and its equipment.
-pub data Design { basin: Basin, tap_liters_per_minute: F64 }
+pub data Design {
+  basin: Basin,
+  pump: Pump,
+  // The pressure that's lost in the pipes and valves at 10 m³/h.
+  pipes_kpa: F64,
+  tap_liters_per_minute: F64,
+}
+
+fn Design.check_equipment(self) fails OutOfRange {
+  @pump.check()
+  input.check(:pipes_kpa, @pipes_kpa, 0.0, hydraulics.max_kpa)
+  input.check(:tap_liters_per_minute, @tap_liters_per_minute, 0.0, 10_000.0)
+}
 
 // The state that the pool is in when the model begins.
 pub data Start { liters: Int }
@@ -20,21 +34,37 @@ pub data Warnings {
   refill: Bool,
 }
 
+// How long the pump has spent in each state but `off`.
+pub data PumpTime {
+  pumping_seconds: Size = 0,
+  no_suction_seconds: Size = 0,
+  blocked_seconds: Size = 0,
+}
+
 // The pool as it is now, and its totals since it was made.
-pub data Report { liters: Int, level_mm: Int, ledger: Ledger, warnings: Warnings }
+pub data Report {
+  liters: Int,
+  level_mm: Int,
+  ledger: Ledger,
+  pump: Duty,
+  pump_time: PumpTime,
+  warnings: Warnings,
+}
 
 // A pool owns no memory, so there's nothing to free.
 pub type Pool {
   design: Design,
   water: Water,
   controls: Controls = Controls {},
+  pump_time: PumpTime = PumpTime {},
+  waste_meter: Meter = Meter.new(),
   rain_meter: Meter = Meter.new(),
   tap_meter: Meter = Meter.new(),
 }
 
 // Makes a pool whose pump is off.
 export fn Pool.new(design: Design, start: Start) -> Pool fails OutOfRange {
-  input.check(:tap_liters_per_minute, design.tap_liters_per_minute, 0.0, 10_000.0)
+  design.check_equipment()
   Pool { design, water: Water.new(design.basin, start.liters) }
 }
 
@@ -49,9 +79,12 @@ export fn Pool.advance(edit self, seconds: Int, weather: Weather, controls: Cont
   weather.check()
 
   @controls = controls
+
+  // A pump can empty a pool quickly, so the moment when it loses suction is found to the second.
+  longest_step = if controls.pumps_to_waste() { 1 } else { 60 }
   var left = seconds
   while left > 0 {
-    step = min(left, 60)
+    step = min(left, longest_step)
     @step(step, weather)
     left -= step
   }
@@ -68,15 +101,44 @@ export fn Pool.report(self) -> Report {
     liters: @water.liters,
     level_mm: @water.level_mm(),
     ledger: @water.ledger,
+    pump: @duty(),
+    pump_time: @pump_time,
     warnings: Warnings { refill: @water.needs_refill() },
   }
 }
+
+fn Pool.duty(self) -> Duty {
+  if not @controls.pump_on { return Duty { state: :off } }
+  if not @water.has_suction(@controls.intakes) { return @design.pump.running_dry() }
+  if @controls.filter_valve.outlet == :nowhere { return @design.pump.running_at(0.0) }
+  @design.pump.running_at(@design.pump.flow_through(@circuit()))
+}
+
+fn Pool.circuit(self) -> Circuit { Circuit { pipes_kpa: @design.pipes_kpa } }
 
 // A step is short enough that its rates can be taken as constant.
 type StepSeconds = Int where 1 <= it <= 60
 
 fn Pool.step(edit self, seconds: StepSeconds, weather: Weather) {
+  duty = @duty()
+  @pump_time.add(duty.state, seconds)
+  if duty.state == :pumping { @move_water(duty.flow_m3h * 1000.0 * F64(seconds) / 3600.0) }
   @take_in_water(F64(seconds), weather)
+}
+
+fn PumpTime.add(edit self, state: PumpState, seconds: StepSeconds) {
+  match state {
+    :off => {}
+    :pumping => totals.add(edit @pumping_seconds, seconds)
+    :no_suction => totals.add(edit @no_suction_seconds, seconds)
+    :blocked => totals.add(edit @blocked_seconds, seconds)
+  }
+}
+
+fn Pool.move_water(edit self, liters: F64) {
+  if @controls.filter_valve.outlet == :waste {
+    _ = @water.pump_to_waste(@waste_meter.count(liters), @controls.intakes)
+  }
 }
 
 fn Pool.take_in_water(edit self, seconds: F64, weather: Weather) {

@@ -22,13 +22,39 @@ pub fn Pump.check(self) fails OutOfRange {
   input.check(:max_flow_watts, @max_flow_watts, 1.0, 100_000.0)
 }
 
-pub fn Pump.kpa_at(self, flow_m3h: F64) -> F64 {
+fn Pump.kpa_at(self, flow_m3h: F64) -> F64 {
   share = flow_m3h / @max_flow_m3h
   @shutoff_kpa * (1.0 - share * share)
 }
 
-pub fn Pump.watts_at(self, flow_m3h: F64) -> F64 {
+fn Pump.watts_at(self, flow_m3h: F64) -> F64 {
   @shutoff_watts + (@max_flow_watts - @shutoff_watts) * flow_m3h / @max_flow_m3h
+}
+
+pub type PumpState =
+  | off
+  | pumping
+  // No open intake is under water, so the pump is running dry.
+  | no_suction
+  // The pump has water, but nowhere that it can push it.
+  | blocked
+
+// What the pump is doing.
+pub data Duty { state: PumpState, flow_m3h: F64 = 0.0, kpa: F64 = 0.0, watts: F64 = 0.0 }
+
+// An impeller that's spinning in air has little to push against.
+const dry_share_of_power = 0.5
+
+pub fn Pump.running_dry(self) -> Duty {
+  Duty { state: :no_suction, watts: @shutoff_watts * dry_share_of_power }
+}
+
+pub fn Pump.running_at(self, flow_m3h: F64) -> Duty {
+  if not flow_m3h > 0.0 {
+    return Duty { state: :blocked, kpa: @shutoff_kpa, watts: @shutoff_watts }
+  }
+
+  Duty { state: :pumping, flow_m3h, kpa: @kpa_at(flow_m3h), watts: @watts_at(flow_m3h) }
 }
 
 // Each resistance is given as the pressure that it costs at this flow.

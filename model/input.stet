@@ -13,6 +13,7 @@ pub type Field =
   | shutoff_watts
   | max_flow_m3h
   | max_flow_watts
+  | pipes_kpa
   | tap_liters_per_minute
   | seconds
   | rain_mm_per_hour

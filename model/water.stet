@@ -1,6 +1,9 @@
 // Keeps the account of the pool's water, in whole liters.
 
+import ./controls { Intakes }
 import ./input { OutOfRange }
+import ./meter { Liters }
+import ./totals
 
 // The basin has straight sides, so a millimeter of level is one liter for each square meter.
 // Heights are measured from the floor.
@@ -70,8 +73,52 @@ pub fn Water.level_mm(self) -> Int { @liters / @basin.surface_m2 }
 
 pub fn Water.needs_refill(self) -> Bool { @level_mm() < @basin.refill_mm }
 
+// Whether an open intake is under water, when the pool holds that much.
+pub spec fn Basin.feeds(self, open: Intakes, liters: Int) -> Bool {
+  level_mm = liters / @surface_m2
+  liters > 0
+    and (open.floor_drain
+      or (open.wall and level_mm >= @wall_intake_mm)
+      or (open.skimmer and level_mm >= @skimmer_mm))
+}
+
+// Returns the height of the lowest open intake, or none if they're all closed.
+fn Basin.lowest_mm(self, open: Intakes) -> Int? {
+  if open.floor_drain { return 0 }
+  if open.wall and open.skimmer { return min(@wall_intake_mm, @skimmer_mm) }
+  if open.wall { @wall_intake_mm } else if open.skimmer { @skimmer_mm } else { none }
+}
+
+// How much the pump can take. The last of those liters leaves the level below every open intake.
+fn Water.within_reach(self, open: Intakes) -> Size {
+  lowest_mm = @basin.lowest_mm(open) else return 0
+  out_of_reach = max(lowest_mm * @basin.surface_m2 - 1, 0)
+  max(@liters - out_of_reach, 0)
+}
+
+pub fn Water.has_suction(self, open: Intakes) -> Bool {
+  claim result == @basin.feeds(open, @liters)
+
+  @within_reach(open) > 0
+}
+
+// Pumps that many liters to waste, or fewer if suction is lost first, and returns how many.
+pub fn Water.pump_to_waste(edit self, liters: Liters, open: Intakes) -> Size {
+  claim @basin == old @basin
+  claim @ledger == Ledger { ..old @ledger, waste: old @ledger.waste + result }
+
+  // Even the last liter came through an intake that was under water.
+  claim if result > 0 { @basin.feeds(open, @liters + 1) }
+  claim result == liters or (result < liters and not @basin.feeds(open, @liters))
+
+  gone = min(liters, @within_reach(open))
+  totals.add(edit @ledger.waste, gone)
+  @liters -= gone
+  gone
+}
+
 // Adds rain and tap water. What doesn't fit goes over the rim, and is returned.
-pub fn Water.pour(edit self, rain: Size, tap: Size) -> Size {
+pub fn Water.pour(edit self, rain: Liters, tap: Liters) -> Size {
   claim @basin == old @basin
   claim @liters == min(old @liters + rain + tap, @basin.rim_mm * @basin.surface_m2)
   claim @ledger == Ledger {
@@ -83,24 +130,20 @@ pub fn Water.pour(edit self, rain: Size, tap: Size) -> Size {
 
   room = @basin.rim_mm * @basin.surface_m2 - @liters
   spilled = max(rain + tap - room, 0)
-  record(edit @ledger.rain, rain)
-  record(edit @ledger.tap, tap)
-  record(edit @ledger.overflow, spilled)
+  totals.add(edit @ledger.rain, rain)
+  totals.add(edit @ledger.tap, tap)
+  totals.add(edit @ledger.overflow, spilled)
   @liters += rain + tap - spilled
   spilled
 }
 
 // Evaporates that many liters, or all that's left.
-pub fn Water.evaporate(edit self, liters: Size) {
+pub fn Water.evaporate(edit self, liters: Liters) {
   claim @basin == old @basin
   claim @liters == max(old @liters - liters, 0)
   claim @ledger == Ledger { ..old @ledger, evaporated: @ledger.evaporated }
 
   gone = min(liters, @liters)
-  record(edit @ledger.evaporated, gone)
+  totals.add(edit @ledger.evaporated, gone)
   @liters -= gone
-}
-
-fn record(edit total: Size, liters: Size) {
-  total = Size.of(total + liters) else panic("the largest flow takes a million years to fill this")
 }

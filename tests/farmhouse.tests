@@ -1,6 +1,7 @@
 // The pool, weather and controls that the tests begin from.
 
-import ../model/controls { Controls }
+import ../model/controls { Controls, FilterValve, Intakes }
+import ../model/hydraulics { Pump }
 import ../model/water { Basin }
 import ../model/weather { Weather }
 import ../pool { Design, Pool, Start }
@@ -17,6 +18,13 @@ pub const design = Design {
     wall_intake_mm: 1000,
     refill_mm: 1350,
   },
+  pump: Pump {
+    shutoff_kpa: 160.0,
+    shutoff_watts: 500.0,
+    max_flow_m3h: 20.0,
+    max_flow_watts: 900.0,
+  },
+  pipes_kpa: 120.0,
   tap_liters_per_minute: 15.0,
 }
 
@@ -28,3 +36,10 @@ pub const still = Weather { rain_mm_per_hour: 0.0 }
 pub const idle = Controls {}
 
 pub fn pool_with(liters: Int) -> Pool { Pool.new(design, Start { ..start, liters }) }
+
+pub fn pumping(
+  filter_valve: FilterValve,
+  intakes: Intakes = Intakes { skimmer: true },
+) -> Controls {
+  Controls { pump_on: true, intakes, filter_valve }
+}

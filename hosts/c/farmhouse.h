@@ -8,6 +8,8 @@ enum { MINUTE = 60, HOUR = 60 * MINUTE, DAY = 24 * HOUR };
 
 static const pool_Design farmhouse = {
   .basin = {.surface_m2 = 32, .rim_mm = 1500, .skimmer_mm = 1320, .wall_intake_mm = 1000, .refill_mm = 1350},
+  .pump = {.shutoff_kpa = 160, .shutoff_watts = 500, .max_flow_m3h = 20, .max_flow_watts = 900},
+  .pipes_kpa = 60,
   .tap_liters_per_minute = 15,
 };
 

@@ -36,6 +36,14 @@ static void test_the_tap_fills_the_pool(void) {
   EXPECT(run(&pool, HOUR, still, (pool_Controls){.tap_open = true}).ledger.tap == 900);
 }
 
+static void test_draining_stops_at_the_skimmer(void) {
+  pool_Pool pool = new_pool(&farmhouse, &first_of_may);
+  pool_Controls draining = {.pump_on = true, .intakes.skimmer = true, .filter_valve = pool_FilterValve_waste};
+  pool_Report report = run(&pool, HOUR, still, draining);
+  EXPECT(report.ledger.waste == 80 * 32 + 1 && report.level_mm == 1319);
+  EXPECT(report.pump.state == pool_PumpState_no_suction && report.warnings.refill);
+}
+
 static void test_a_faulty_sensor_is_named_and_the_pool_carries_on(void) {
   pool_Pool pool = new_pool(&farmhouse, &first_of_may);
   pool_Weather faulty = still;
@@ -55,6 +63,7 @@ static void test_an_empty_design_is_refused(void) {
 
 int main(void) {
   test_the_tap_fills_the_pool();
+  test_draining_stops_at_the_skimmer();
   test_a_faulty_sensor_is_named_and_the_pool_carries_on();
   test_an_empty_design_is_refused();
   puts("The C tests passed.");
