@@ -4,6 +4,7 @@
 must only panic explicitly
 
 import ./model/controls { Controls }
+import ./model/dust { Clarity, Dust, Filter }
 import ./model/hydraulics { Circuit, Duty, Pump, PumpState }
 import ./model/input { OutOfRange }
 import ./model/meter { Meter }
@@ -17,19 +18,23 @@ pub data Design {
   pump: Pump,
   // The pressure that's lost in the pipes and valves at 10 m³/h.
   pipes_kpa: F64,
+  filter: Filter,
   tap_liters_per_minute: F64,
 }
 
 fn Design.check_equipment(self) fails OutOfRange {
   @pump.check()
   input.check(:pipes_kpa, @pipes_kpa, 0.0, hydraulics.max_kpa)
+  @filter.check()
   input.check(:tap_liters_per_minute, @tap_liters_per_minute, 0.0, 10_000.0)
 }
 
 // The state that the pool is in when the model begins.
-pub data Start { liters: Int }
+pub data Start { liters: Int, dust: Dust }
 
 pub data Warnings {
+  // The filter holds its capacity of dust, or more.
+  rinse_filter: Bool,
   // The level is below the basin's refill mark.
   refill: Bool,
 }
@@ -43,6 +48,9 @@ pub data PumpTime {
 
 // The pool as it is now, and its totals since it was made.
 pub data Report {
+  clarity: Clarity,
+  turbidity_ntu: F64,
+  dust: Dust,
   liters: Int,
   level_mm: Int,
   ledger: Ledger,
@@ -55,6 +63,7 @@ pub data Report {
 pub type Pool {
   design: Design,
   water: Water,
+  dust: Dust,
   controls: Controls = Controls {},
   pump_time: PumpTime = PumpTime {},
   waste_meter: Meter = Meter.new(),
@@ -65,7 +74,8 @@ pub type Pool {
 // Makes a pool whose pump is off.
 export fn Pool.new(design: Design, start: Start) -> Pool fails OutOfRange {
   design.check_equipment()
-  Pool { design, water: Water.new(design.basin, start.liters) }
+  start.dust.check()
+  Pool { design, water: Water.new(design.basin, start.liters), dust: start.dust }
 }
 
 // The longest time that one call can cover, which keeps a wild clock from tying up the caller.
@@ -98,12 +108,18 @@ export fn Pool.report(self) -> Report {
   claim result.liters == result.ledger.balance()
 
   Report {
+    clarity: @dust.clarity(@water.liters),
+    turbidity_ntu: @dust.turbidity_ntu(@water.liters),
+    dust: @dust,
     liters: @water.liters,
     level_mm: @water.level_mm(),
     ledger: @water.ledger,
     pump: @duty(),
     pump_time: @pump_time,
-    warnings: Warnings { refill: @water.needs_refill() },
+    warnings: Warnings {
+      rinse_filter: @design.filter.is_full(@dust),
+      refill: @water.needs_refill(),
+    },
   }
 }
 
@@ -114,7 +130,14 @@ fn Pool.duty(self) -> Duty {
   @design.pump.running_at(@design.pump.flow_through(@circuit()))
 }
 
-fn Pool.circuit(self) -> Circuit { Circuit { pipes_kpa: @design.pipes_kpa } }
+fn Pool.circuit(self) -> Circuit {
+  var circuit = Circuit { pipes_kpa: @design.pipes_kpa }
+  if @controls.filter_valve.passes_sand {
+    circuit.filter_kpa = @design.filter.resistance_kpa(@dust)
+  }
+
+  circuit
+}
 
 // A step is short enough that its rates can be taken as constant.
 type StepSeconds = Int where 1 <= it <= 60
@@ -123,6 +146,7 @@ fn Pool.step(edit self, seconds: StepSeconds, weather: Weather) {
   duty = @duty()
   @pump_time.add(duty.state, seconds)
   if duty.state == :pumping { @move_water(duty.flow_m3h * 1000.0 * F64(seconds) / 3600.0) }
+  @catch_dust(F64(seconds), weather)
   @take_in_water(F64(seconds), weather)
 }
 
@@ -136,9 +160,27 @@ fn PumpTime.add(edit self, state: PumpState, seconds: StepSeconds) {
 }
 
 fn Pool.move_water(edit self, liters: F64) {
-  if @controls.filter_valve.outlet == :waste {
-    _ = @water.pump_to_waste(@waste_meter.count(liters), @controls.intakes)
+  match @controls.filter_valve {
+    :filter => @dust.trap(@design.filter, liters, @water.liters)
+    :rinse => {
+      gone = @send_to_waste(liters)
+      @dust.rinse(@design.filter, gone)
+    }
+    :waste => _ = @send_to_waste(liters)
+    :recirculate | :closed => {}
   }
+}
+
+// Returns the whole liters that went.
+fn Pool.send_to_waste(edit self, liters: F64) -> Size {
+  gone = @water.pump_to_waste(@waste_meter.count(liters), @controls.intakes)
+  @dust.carry_off(gone, @water.liters)
+  gone
+}
+
+fn Pool.catch_dust(edit self, seconds: F64, weather: Weather) {
+  grams_per_hour = weather.dust_mg_per_m2_hour * F64(@design.basin.surface_m2) / 1000.0
+  @dust.in_water_grams += grams_per_hour * seconds / 3600.0
 }
 
 fn Pool.take_in_water(edit self, seconds: F64, weather: Weather) {
@@ -146,5 +188,6 @@ fn Pool.take_in_water(edit self, seconds: F64, weather: Weather) {
   tap_per_second = if @controls.tap_open { @design.tap_liters_per_minute / 60.0 } else { 0.0 }
   rain = @rain_meter.count(rain_per_second * seconds)
   tap = @tap_meter.count(tap_per_second * seconds)
-  _ = @water.pour(rain, tap)
+  spilled = @water.pour(rain, tap)
+  @dust.carry_off(spilled, @water.liters)
 }

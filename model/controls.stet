@@ -4,19 +4,23 @@ pub data Intakes { skimmer: Bool = false, wall: Bool = false, floor_drain: Bool 
 pub type Outlet = pool | waste | nowhere
 
 // The position of the multiport valve that follows the pump.
-pub table FilterValve | outlet: Outlet {
+pub table FilterValve | passes_sand: Bool | outlet: Outlet {
+  // Through the filter, and back to the pool.
+  filter              | true              | :pool
+  // Backward through the filter, and to waste. Valves label this "backwash".
+  rinse               | true              | :waste
   // Past the filter, and back to the pool.
-  recirculate         | :pool
+  recirculate         | false             | :pool
   // Past the filter, and to waste.
-  waste               | :waste
-  closed              | :nowhere
+  waste               | false             | :waste
+  closed              | false             | :nowhere
 }
 
 // The valve positions and the pump command.
 pub data Controls {
   pump_on: Bool = false,
   intakes: Intakes = Intakes {},
-  filter_valve: FilterValve = :closed,
+  filter_valve: FilterValve = :filter,
   // The tap that refills the pool.
   tap_open: Bool = false,
 }

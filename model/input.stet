@@ -14,9 +14,17 @@ pub type Field =
   | max_flow_m3h
   | max_flow_watts
   | pipes_kpa
+  | filter_clean_kpa
+  | filter_full_kpa
+  | filter_capacity_grams
+  | filter_trapped_share
+  | filter_rinse_liters
+  | dust_in_water_grams
+  | dust_in_filter_grams
   | tap_liters_per_minute
   | seconds
   | rain_mm_per_hour
+  | dust_mg_per_m2_hour
 
 // The field had to be from `low` to `high`, inclusive.
 pub data OutOfRange { field: Field, low: F64, high: F64 }

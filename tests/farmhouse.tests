@@ -1,6 +1,7 @@
 // The pool, weather and controls that the tests begin from.
 
 import ../model/controls { Controls, FilterValve, Intakes }
+import ../model/dust { Dust, Filter }
 import ../model/hydraulics { Pump }
 import ../model/water { Basin }
 import ../model/weather { Weather }
@@ -25,13 +26,23 @@ pub const design = Design {
     max_flow_watts: 900.0,
   },
   pipes_kpa: 120.0,
+  filter: Filter {
+    clean_kpa: 30.0,
+    full_kpa: 100.0,
+    capacity_grams: 200.0,
+    trapped_share: 0.8,
+    rinse_liters: 400.0,
+  },
   tap_liters_per_minute: 15.0,
 }
 
-pub const start = Start { liters: 1400 * 32 }
+pub const start = Start {
+  liters: 1400 * 32,
+  dust: Dust { in_water_grams: 0.0, in_filter_grams: 0.0 },
+}
 
 // Nothing falls into the pool in this weather.
-pub const still = Weather { rain_mm_per_hour: 0.0 }
+pub const still = Weather { rain_mm_per_hour: 0.0, dust_mg_per_m2_hour: 0.0 }
 
 pub const idle = Controls {}
 
