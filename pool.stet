@@ -5,6 +5,7 @@ must only panic explicitly
 
 import ./model/controls { Controls }
 import ./model/dust { Clarity, Dust, Filter }
+import ./model/heat { Body }
 import ./model/hydraulics { Circuit, Duty, Pump, PumpState }
 import ./model/input { OutOfRange }
 import ./model/meter { Meter }
@@ -20,6 +21,7 @@ pub data Design {
   pipes_kpa: F64,
   filter: Filter,
   tap_liters_per_minute: F64,
+  tap_celsius: F64,
 }
 
 fn Design.check_equipment(self) fails OutOfRange {
@@ -27,10 +29,11 @@ fn Design.check_equipment(self) fails OutOfRange {
   input.check(:pipes_kpa, @pipes_kpa, 0.0, hydraulics.max_kpa)
   @filter.check()
   input.check(:tap_liters_per_minute, @tap_liters_per_minute, 0.0, 10_000.0)
+  input.check(:tap_celsius, @tap_celsius, heat.freezing, heat.boiling)
 }
 
 // The state that the pool is in when the model begins.
-pub data Start { liters: Int, dust: Dust }
+pub data Start { liters: Int, celsius: F64, dust: Dust }
 
 pub data Warnings {
   // The filter holds its capacity of dust, or more.
@@ -51,6 +54,7 @@ pub data Report {
   clarity: Clarity,
   turbidity_ntu: F64,
   dust: Dust,
+  celsius: F64,
   liters: Int,
   level_mm: Int,
   ledger: Ledger,
@@ -63,19 +67,27 @@ pub data Report {
 pub type Pool {
   design: Design,
   water: Water,
+  celsius: F64,
   dust: Dust,
   controls: Controls = Controls {},
   pump_time: PumpTime = PumpTime {},
   waste_meter: Meter = Meter.new(),
   rain_meter: Meter = Meter.new(),
+  evaporation_meter: Meter = Meter.new(),
   tap_meter: Meter = Meter.new(),
 }
 
 // Makes a pool whose pump is off.
 export fn Pool.new(design: Design, start: Start) -> Pool fails OutOfRange {
   design.check_equipment()
+  input.check(:start_celsius, start.celsius, heat.freezing, heat.boiling)
   start.dust.check()
-  Pool { design, water: Water.new(design.basin, start.liters), dust: start.dust }
+  Pool {
+    design,
+    water: Water.new(design.basin, start.liters),
+    celsius: start.celsius,
+    dust: start.dust,
+  }
 }
 
 // The longest time that one call can cover, which keeps a wild clock from tying up the caller.
@@ -111,6 +123,7 @@ export fn Pool.report(self) -> Report {
     clarity: @dust.clarity(@water.liters),
     turbidity_ntu: @dust.turbidity_ntu(@water.liters),
     dust: @dust,
+    celsius: @celsius,
     liters: @water.liters,
     level_mm: @water.level_mm(),
     ledger: @water.ledger,
@@ -146,6 +159,7 @@ fn Pool.step(edit self, seconds: StepSeconds, weather: Weather) {
   duty = @duty()
   @pump_time.add(duty.state, seconds)
   if duty.state == :pumping { @move_water(duty.flow_m3h * 1000.0 * F64(seconds) / 3600.0) }
+  @trade_heat(F64(seconds), weather)
   @catch_dust(F64(seconds), weather)
   @take_in_water(F64(seconds), weather)
 }
@@ -178,6 +192,16 @@ fn Pool.send_to_waste(edit self, liters: F64) -> Size {
   gone
 }
 
+fn Pool.body(self) -> Body {
+  Body { celsius: @celsius, liters: @water.liters, surface_m2: F64(@design.basin.surface_m2) }
+}
+
+fn Pool.trade_heat(edit self, seconds: F64, weather: Weather) {
+  body = @body()
+  @celsius = body.celsius_after(body.surface_gain(weather), seconds)
+  @water.evaporate(@evaporation_meter.count(body.evaporating_liters_per_second(weather) * seconds))
+}
+
 fn Pool.catch_dust(edit self, seconds: F64, weather: Weather) {
   grams_per_hour = weather.dust_mg_per_m2_hour * F64(@design.basin.surface_m2) / 1000.0
   @dust.in_water_grams += grams_per_hour * seconds / 3600.0
@@ -188,6 +212,8 @@ fn Pool.take_in_water(edit self, seconds: F64, weather: Weather) {
   tap_per_second = if @controls.tap_open { @design.tap_liters_per_minute / 60.0 } else { 0.0 }
   rain = @rain_meter.count(rain_per_second * seconds)
   tap = @tap_meter.count(tap_per_second * seconds)
+  @celsius = @body().celsius_with(rain, max(weather.air_celsius, heat.freezing))
+  @celsius = @body().celsius_with(tap, @design.tap_celsius)
   spilled = @water.pour(rain, tap)
   @dust.carry_off(spilled, @water.liters)
 }

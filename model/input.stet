@@ -9,6 +9,7 @@ pub type Field =
   | wall_intake_mm
   | refill_mm
   | start_liters
+  | start_celsius
   | shutoff_kpa
   | shutoff_watts
   | max_flow_m3h
@@ -22,7 +23,12 @@ pub type Field =
   | dust_in_water_grams
   | dust_in_filter_grams
   | tap_liters_per_minute
+  | tap_celsius
   | seconds
+  | air_celsius
+  | humidity_percent
+  | wind_m_per_second
+  | sun_watts_per_m2
   | rain_mm_per_hour
   | dust_mg_per_m2_hour
 

@@ -2,12 +2,22 @@ import ./input { OutOfRange }
 
 // The weather at the pool. The ranges are wider than any on record.
 pub data Weather {
+  air_celsius: F64,
+  humidity_percent: F64,
+  // The wind just above the water. In a sheltered yard, that's about a quarter of a forecast's.
+  wind_m_per_second: F64,
+  // The sunshine on level ground.
+  sun_watts_per_m2: F64,
   rain_mm_per_hour: F64,
   // The dust that falls. It's about 5 on a dry day in the country, and 100 or more in a calima.
   dust_mg_per_m2_hour: F64,
 }
 
 pub fn Weather.check(self) fails OutOfRange {
+  input.check(:air_celsius, @air_celsius, -90.0, 60.0)
+  input.check(:humidity_percent, @humidity_percent, 0.0, 100.0)
+  input.check(:wind_m_per_second, @wind_m_per_second, 0.0, 120.0)
+  input.check(:sun_watts_per_m2, @sun_watts_per_m2, 0.0, 2500.0)
   input.check(:rain_mm_per_hour, @rain_mm_per_hour, 0.0, 3000.0)
   input.check(:dust_mg_per_m2_hour, @dust_mg_per_m2_hour, 0.0, 1e6)
 }

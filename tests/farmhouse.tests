@@ -34,15 +34,39 @@ pub const design = Design {
     rinse_liters: 400.0,
   },
   tap_liters_per_minute: 15.0,
+  tap_celsius: 18.0,
 }
 
 pub const start = Start {
   liters: 1400 * 32,
+  celsius: 18.0,
   dust: Dust { in_water_grams: 0.0, in_filter_grams: 0.0 },
 }
 
-// Nothing falls into the pool in this weather.
-pub const still = Weather { rain_mm_per_hour: 0.0, dust_mg_per_m2_hour: 0.0 }
+// Nothing falls into the pool in this weather, and the air is too damp for it to evaporate.
+pub const still = Weather {
+  air_celsius: 20.0,
+  humidity_percent: 100.0,
+  wind_m_per_second: 0.0,
+  sun_watts_per_m2: 0.0,
+  rain_mm_per_hour: 0.0,
+  dust_mg_per_m2_hour: 0.0,
+}
+
+pub const noon = Weather {
+  ..still,
+  air_celsius: 32.0,
+  humidity_percent: 30.0,
+  wind_m_per_second: 1.0,
+  sun_watts_per_m2: 900.0,
+}
+
+pub const night = Weather {
+  ..still,
+  air_celsius: 14.0,
+  humidity_percent: 60.0,
+  wind_m_per_second: 0.5,
+}
 
 pub const idle = Controls {}
 

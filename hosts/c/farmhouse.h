@@ -12,8 +12,9 @@ static const pool_Design farmhouse = {
   .pipes_kpa = 60,
   .filter = {.clean_kpa = 30, .full_kpa = 100, .capacity_grams = 200, .trapped_share = 0.8, .rinse_liters = 400},
   .tap_liters_per_minute = 15,
+  .tap_celsius = 18,
 };
 
-static const pool_Start first_of_may = {.liters = 1400 * 32};
+static const pool_Start first_of_may = {.liters = 1400 * 32, .celsius = 18};
 
 #endif

@@ -14,7 +14,8 @@ static void expect(bool is_true, const char *condition, int line) {
   exit(1);
 }
 
-static const pool_Weather still = {.rain_mm_per_hour = 0};
+// The air is too damp for the pool to evaporate.
+static const pool_Weather still = {.air_celsius = 20, .humidity_percent = 100};
 static const pool_Controls idle = {.tap_open = false};
 
 static pool_Pool new_pool(const pool_Design *design, const pool_Start *start) {
