@@ -9,6 +9,7 @@ import ./model/heat { Body }
 import ./model/hydraulics { Circuit, Duty, Pump, PumpState }
 import ./model/input { OutOfRange }
 import ./model/meter { Meter }
+import ./model/roof { Panels }
 import ./model/totals
 import ./model/water { Basin, Ledger, Water }
 import ./model/weather { Weather }
@@ -20,6 +21,7 @@ pub data Design {
   // The pressure that's lost in the pipes and valves at 10 m³/h.
   pipes_kpa: F64,
   filter: Filter,
+  panels: Panels,
   tap_liters_per_minute: F64,
   tap_celsius: F64,
 }
@@ -28,6 +30,7 @@ fn Design.check_equipment(self) fails OutOfRange {
   @pump.check()
   input.check(:pipes_kpa, @pipes_kpa, 0.0, hydraulics.max_kpa)
   @filter.check()
+  @panels.check()
   input.check(:tap_liters_per_minute, @tap_liters_per_minute, 0.0, 10_000.0)
   input.check(:tap_celsius, @tap_celsius, heat.freezing, heat.boiling)
 }
@@ -55,6 +58,8 @@ pub data Report {
   turbidity_ntu: F64,
   dust: Dust,
   celsius: F64,
+  // The heat that the panels have brought, less what they've taken away.
+  roof_heat_kwh: F64,
   liters: Int,
   level_mm: Int,
   ledger: Ledger,
@@ -70,6 +75,7 @@ pub type Pool {
   celsius: F64,
   dust: Dust,
   controls: Controls = Controls {},
+  roof_joules: F64 = 0.0,
   pump_time: PumpTime = PumpTime {},
   waste_meter: Meter = Meter.new(),
   rain_meter: Meter = Meter.new(),
@@ -124,6 +130,7 @@ export fn Pool.report(self) -> Report {
     turbidity_ntu: @dust.turbidity_ntu(@water.liters),
     dust: @dust,
     celsius: @celsius,
+    roof_heat_kwh: @roof_joules / 3.6e6,
     liters: @water.liters,
     level_mm: @water.level_mm(),
     ledger: @water.ledger,
@@ -149,6 +156,11 @@ fn Pool.circuit(self) -> Circuit {
     circuit.filter_kpa = @design.filter.resistance_kpa(@dust)
   }
 
+  if @controls.routes_over_roof() {
+    circuit.pipes_kpa += @design.panels.pipes_kpa
+    circuit.lift_kpa = @design.panels.lift_kpa()
+  }
+
   circuit
 }
 
@@ -159,7 +171,11 @@ fn Pool.step(edit self, seconds: StepSeconds, weather: Weather) {
   duty = @duty()
   @pump_time.add(duty.state, seconds)
   if duty.state == :pumping { @move_water(duty.flow_m3h * 1000.0 * F64(seconds) / 3600.0) }
-  @trade_heat(F64(seconds), weather)
+  if duty.state == :pumping and @controls.routes_over_roof() {
+    @trade_heat_on_roof(F64(seconds), duty.flow_m3h, weather)
+  }
+
+  @trade_heat_at_surface(F64(seconds), weather)
   @catch_dust(F64(seconds), weather)
   @take_in_water(F64(seconds), weather)
 }
@@ -196,7 +212,13 @@ fn Pool.body(self) -> Body {
   Body { celsius: @celsius, liters: @water.liters, surface_m2: F64(@design.basin.surface_m2) }
 }
 
-fn Pool.trade_heat(edit self, seconds: F64, weather: Weather) {
+fn Pool.trade_heat_on_roof(edit self, seconds: F64, flow_m3h: F64, weather: Weather) {
+  body = @body()
+  @celsius = body.celsius_after(@design.panels.gain(flow_m3h, @celsius, weather), seconds)
+  @roof_joules += (@celsius - body.celsius) * body.joules_per_kelvin()
+}
+
+fn Pool.trade_heat_at_surface(edit self, seconds: F64, weather: Weather) {
   body = @body()
   @celsius = body.celsius_after(body.surface_gain(weather), seconds)
   @water.evaporate(@evaporation_meter.count(body.evaporating_liters_per_second(weather) * seconds))

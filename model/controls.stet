@@ -21,8 +21,13 @@ pub data Controls {
   pump_on: Bool = false,
   intakes: Intakes = Intakes {},
   filter_valve: FilterValve = :filter,
+  // Sends all the water that returns to the pool by way of the roof panels.
+  roof_open: Bool = false,
   // The tap that refills the pool.
   tap_open: Bool = false,
 }
 
 pub fn Controls.pumps_to_waste(self) -> Bool { @pump_on and @filter_valve.outlet == :waste }
+
+// The roof comes after the filter valve, so water that goes to waste never gets there.
+pub fn Controls.routes_over_roof(self) -> Bool { @roof_open and @filter_valve.outlet == :pool }

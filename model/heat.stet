@@ -15,14 +15,14 @@ pub const boiling = 100.0
 // The heat that flows into the pool, and how much less would flow if the pool were a degree warmer.
 pub data Gain { watts: F64 = 0.0, watts_per_kelvin: F64 = 0.0 }
 
-pub fn Gain.plus(self, other: Gain) -> Gain {
+fn Gain.plus(self, other: Gain) -> Gain {
   Gain { watts: @watts + other.watts, watts_per_kelvin: @watts_per_kelvin + other.watts_per_kelvin }
 }
 
 // The water and the shell around it, which are all at one temperature.
 pub data Body { celsius: F64, liters: Size, surface_m2: F64 }
 
-fn Body.joules_per_kelvin(self) -> F64 {
+pub fn Body.joules_per_kelvin(self) -> F64 {
   F64(@liters) * joules_per_liter_kelvin + @surface_m2 * shell_joules_per_m2_kelvin
 }
 

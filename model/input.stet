@@ -20,6 +20,11 @@ pub type Field =
   | filter_capacity_grams
   | filter_trapped_share
   | filter_rinse_liters
+  | panels_area_m2
+  | panels_efficiency
+  | panels_loss_watts_per_m2_kelvin
+  | panels_pipes_kpa
+  | panels_height_m
   | dust_in_water_grams
   | dust_in_filter_grams
   | tap_liters_per_minute

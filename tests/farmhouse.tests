@@ -3,6 +3,7 @@
 import ../model/controls { Controls, FilterValve, Intakes }
 import ../model/dust { Dust, Filter }
 import ../model/hydraulics { Pump }
+import ../model/roof { Panels }
 import ../model/water { Basin }
 import ../model/weather { Weather }
 import ../pool { Design, Pool, Start }
@@ -32,6 +33,13 @@ pub const design = Design {
     capacity_grams: 200.0,
     trapped_share: 0.8,
     rinse_liters: 400.0,
+  },
+  panels: Panels {
+    area_m2: 20.0,
+    efficiency: 0.8,
+    loss_watts_per_m2_kelvin: 18.0,
+    pipes_kpa: 30.0,
+    height_m: 4.0,
   },
   tap_liters_per_minute: 15.0,
   tap_celsius: 18.0,

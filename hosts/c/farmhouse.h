@@ -11,6 +11,7 @@ static const pool_Design farmhouse = {
   .pump = {.shutoff_kpa = 160, .shutoff_watts = 500, .max_flow_m3h = 20, .max_flow_watts = 900},
   .pipes_kpa = 60,
   .filter = {.clean_kpa = 30, .full_kpa = 100, .capacity_grams = 200, .trapped_share = 0.8, .rinse_liters = 400},
+  .panels = {.area_m2 = 20, .efficiency = 0.8, .loss_watts_per_m2_kelvin = 18, .pipes_kpa = 30, .height_m = 4},
   .tap_liters_per_minute = 15,
   .tap_celsius = 18,
 };
