@@ -3,6 +3,7 @@
 // A panic would abort that program.
 must only panic explicitly
 
+import ./model/bill { Bill, Cost, Tariff }
 import ./model/controls { Controls }
 import ./model/dust { Clarity, Dust, Filter }
 import ./model/heat { Body }
@@ -65,6 +66,7 @@ pub data Report {
   ledger: Ledger,
   pump: Duty,
   pump_time: PumpTime,
+  cost: Cost,
   warnings: Warnings,
 }
 
@@ -75,8 +77,10 @@ pub type Pool {
   celsius: F64,
   dust: Dust,
   controls: Controls = Controls {},
+  bill: Bill = Bill.new(),
   roof_joules: F64 = 0.0,
   pump_time: PumpTime = PumpTime {},
+  electricity_meter: Meter = Meter.new(),
   waste_meter: Meter = Meter.new(),
   rain_meter: Meter = Meter.new(),
   evaporation_meter: Meter = Meter.new(),
@@ -99,12 +103,18 @@ export fn Pool.new(design: Design, start: Start) -> Pool fails OutOfRange {
 // The longest time that one call can cover, which keeps a wild clock from tying up the caller.
 export const max_seconds = 366 * 24 * 3600
 
-// Runs the pool for `seconds`, during which the weather and the controls stay the same. If a number
-// is refused, nothing has changed.
-export fn Pool.advance(edit self, seconds: Int, weather: Weather, controls: Controls) -> Report
-    fails OutOfRange {
+// Runs the pool for `seconds`, during which the weather, the tariff and the controls stay the same.
+// If a number is refused, nothing has changed.
+export fn Pool.advance(
+  edit self,
+  seconds: Int,
+  weather: Weather,
+  tariff: Tariff,
+  controls: Controls,
+) -> Report fails OutOfRange {
   input.check_whole(:seconds, seconds, 0, max_seconds)
   weather.check()
+  tariff.check()
 
   @controls = controls
 
@@ -113,7 +123,7 @@ export fn Pool.advance(edit self, seconds: Int, weather: Weather, controls: Cont
   var left = seconds
   while left > 0 {
     step = min(left, longest_step)
-    @step(step, weather)
+    @step(step, weather, tariff)
     left -= step
   }
 
@@ -130,12 +140,13 @@ export fn Pool.report(self) -> Report {
     turbidity_ntu: @dust.turbidity_ntu(@water.liters),
     dust: @dust,
     celsius: @celsius,
-    roof_heat_kwh: @roof_joules / 3.6e6,
+    roof_heat_kwh: @roof_joules / F64(bill.joules_per_kwh),
     liters: @water.liters,
     level_mm: @water.level_mm(),
     ledger: @water.ledger,
     pump: @duty(),
     pump_time: @pump_time,
+    cost: @bill.cost(),
     warnings: Warnings {
       rinse_filter: @design.filter.is_full(@dust),
       refill: @water.needs_refill(),
@@ -167,9 +178,12 @@ fn Pool.circuit(self) -> Circuit {
 // A step is short enough that its rates can be taken as constant.
 type StepSeconds = Int where 1 <= it <= 60
 
-fn Pool.step(edit self, seconds: StepSeconds, weather: Weather) {
+fn Pool.step(edit self, seconds: StepSeconds, weather: Weather, tariff: Tariff) {
+  proved require tariff.is_valid()
+
   duty = @duty()
   @pump_time.add(duty.state, seconds)
+  @bill.charge_electricity(@electricity_meter.count(duty.watts * F64(seconds)), tariff)
   if duty.state == :pumping { @move_water(duty.flow_m3h * 1000.0 * F64(seconds) / 3600.0) }
   if duty.state == :pumping and @controls.routes_over_roof() {
     @trade_heat_on_roof(F64(seconds), duty.flow_m3h, weather)
@@ -177,7 +191,7 @@ fn Pool.step(edit self, seconds: StepSeconds, weather: Weather) {
 
   @trade_heat_at_surface(F64(seconds), weather)
   @catch_dust(F64(seconds), weather)
-  @take_in_water(F64(seconds), weather)
+  @take_in_water(F64(seconds), weather, tariff)
 }
 
 fn PumpTime.add(edit self, state: PumpState, seconds: StepSeconds) {
@@ -213,6 +227,8 @@ fn Pool.body(self) -> Body {
 }
 
 fn Pool.trade_heat_on_roof(edit self, seconds: F64, flow_m3h: F64, weather: Weather) {
+  proved require flow_m3h > 0.0
+
   body = @body()
   @celsius = body.celsius_after(@design.panels.gain(flow_m3h, @celsius, weather), seconds)
   @roof_joules += (@celsius - body.celsius) * body.joules_per_kelvin()
@@ -229,7 +245,9 @@ fn Pool.catch_dust(edit self, seconds: F64, weather: Weather) {
   @dust.in_water_grams += grams_per_hour * seconds / 3600.0
 }
 
-fn Pool.take_in_water(edit self, seconds: F64, weather: Weather) {
+fn Pool.take_in_water(edit self, seconds: F64, weather: Weather, tariff: Tariff) {
+  proved require tariff.is_valid()
+
   rain_per_second = weather.rain_mm_per_hour * F64(@design.basin.surface_m2) / 3600.0
   tap_per_second = if @controls.tap_open { @design.tap_liters_per_minute / 60.0 } else { 0.0 }
   rain = @rain_meter.count(rain_per_second * seconds)
@@ -238,4 +256,5 @@ fn Pool.take_in_water(edit self, seconds: F64, weather: Weather) {
   @celsius = @body().celsius_with(tap, @design.tap_celsius)
   spilled = @water.pour(rain, tap)
   @dust.carry_off(spilled, @water.liters)
+  @bill.charge_water(tap, tariff)
 }

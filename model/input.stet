@@ -36,6 +36,8 @@ pub type Field =
   | sun_watts_per_m2
   | rain_mm_per_hour
   | dust_mg_per_m2_hour
+  | electricity_per_kwh
+  | water_per_m3
 
 // The field had to be from `low` to `high`, inclusive.
 pub data OutOfRange { field: Field, low: F64, high: F64 }

@@ -1,21 +1,21 @@
 // Far more than can move in one step of the model.
-const max_liters = 1_000_000_000
+const max_count = 1_000_000_000
 
-pub type Liters = Int where 0 <= it <= max_liters
+pub type Count = Int where 0 <= it <= max_count
 
-// Turns a stream of fractions of a liter into whole liters. What's rounded off is carried to the
-// next reading, so a trickle adds up, and the count is never more than half a liter out.
+// Counts a stream in whole liters or joules. What's rounded off is carried to the next reading, so
+// a trickle adds up, and the count is never more than a half out.
 pub type Meter { carried: F64 = 0.0 }
 
 pub fn Meter.new() -> Meter { Meter {} }
 
-pub fn Meter.count(edit self, liters: F64) -> Liters {
-  claim if not liters > 0.0 { result == 0 }
+pub fn Meter.count(edit self, amount: F64) -> Count {
+  claim if not amount > 0.0 { result == 0 }
 
-  if not liters > 0.0 { return 0 }
-  due = @carried + liters
+  if not amount > 0.0 { return 0 }
+  due = @carried + amount
   whole =
-    due.round_half_ceiling().to_int(0, max_liters) else panic("checked inputs bound every flow")
+    due.round_half_ceiling().to_int(0, max_count) else panic("checked inputs bound every flow")
   @carried = due - F64(whole)
   whole
 }

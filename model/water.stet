@@ -2,7 +2,7 @@
 
 import ./controls { Intakes }
 import ./input { OutOfRange }
-import ./meter { Liters }
+import ./meter { Count }
 import ./totals
 
 // The basin has straight sides, so a millimeter of level is one liter for each square meter.
@@ -103,7 +103,7 @@ pub fn Water.has_suction(self, open: Intakes) -> Bool {
 }
 
 // Pumps that many liters to waste, or fewer if suction is lost first, and returns how many.
-pub fn Water.pump_to_waste(edit self, liters: Liters, open: Intakes) -> Size {
+pub fn Water.pump_to_waste(edit self, liters: Count, open: Intakes) -> Size {
   claim @basin == old @basin
   claim @ledger == Ledger { ..old @ledger, waste: old @ledger.waste + result }
 
@@ -118,7 +118,7 @@ pub fn Water.pump_to_waste(edit self, liters: Liters, open: Intakes) -> Size {
 }
 
 // Adds rain and tap water. What doesn't fit goes over the rim, and is returned.
-pub fn Water.pour(edit self, rain: Liters, tap: Liters) -> Size {
+pub fn Water.pour(edit self, rain: Count, tap: Count) -> Size {
   claim @basin == old @basin
   claim @liters == min(old @liters + rain + tap, @basin.rim_mm * @basin.surface_m2)
   claim @ledger == Ledger {
@@ -138,7 +138,7 @@ pub fn Water.pour(edit self, rain: Liters, tap: Liters) -> Size {
 }
 
 // Evaporates that many liters, or all that's left.
-pub fn Water.evaporate(edit self, liters: Liters) {
+pub fn Water.evaporate(edit self, liters: Count) {
   claim @basin == old @basin
   claim @liters == max(old @liters - liters, 0)
   claim @ledger == Ledger { ..old @ledger, evaporated: @ledger.evaporated }

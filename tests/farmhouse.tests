@@ -1,5 +1,6 @@
 // The pool, weather and controls that the tests begin from.
 
+import ../model/bill { Tariff }
 import ../model/controls { Controls, FilterValve, Intakes }
 import ../model/dust { Dust, Filter }
 import ../model/hydraulics { Pump }
@@ -75,6 +76,8 @@ pub const night = Weather {
   humidity_percent: 60.0,
   wind_m_per_second: 0.5,
 }
+
+pub const tariff = Tariff { electricity_per_kwh: 0.2, water_per_m3: 2.0 }
 
 pub const idle = Controls {}
 

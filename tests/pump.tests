@@ -1,11 +1,11 @@
 import ../model/controls { Controls, Intakes }
 import ../model/hydraulics { Duty }
 import ../pool { PumpTime }
-import ./farmhouse { hour, minute, pool_with, pumping, still }
+import ./farmhouse { hour, minute, pool_with, pumping, still, tariff }
 
 test "recirculating moves water and loses none" {
   var pool = pool_with(44_800)
-  report = pool.advance(hour, still, pumping(:recirculate))
+  report = pool.advance(hour, still, tariff, pumping(:recirculate))
   expect report.pump.state == :pumping and report.pump.flow_m3h.is_near(10.0, 1e-9)
   expect report.pump.kpa.is_near(120.0, 1e-9) and report.pump.watts.is_near(700.0, 1e-9)
   expect report.liters == 44_800 and report.pump_time == PumpTime { pumping_seconds: hour }
@@ -13,7 +13,7 @@ test "recirculating moves water and loses none" {
 
 test "three minutes at 10 m³/h send 500 liters to waste" {
   var pool = pool_with(44_800)
-  report = pool.advance(3 * minute, still, pumping(:waste))
+  report = pool.advance(3 * minute, still, tariff, pumping(:waste))
   expect report.ledger.waste == 500 and report.liters == 44_300
 }
 
@@ -27,34 +27,34 @@ test "the pool drains to just below its lowest open intake" {
   )
 
   var pool = pool_with(44_800)
-  report = pool.advance(5 * hour, still, pumping(:waste, open))
+  report = pool.advance(5 * hour, still, tariff, pumping(:waste, open))
   expect report.liters == left and report.ledger.waste == 44_800 - left
   expect report.pump == Duty { state: :no_suction, watts: 250.0 }
 }
 
 test "the moment when suction is lost is found to the second" {
   var pool = pool_with(1320 * 32 + 249)
-  expect pool.advance(hour, still, pumping(:waste)).pump_time
+  expect pool.advance(hour, still, tariff, pumping(:waste)).pump_time
     == PumpTime { pumping_seconds: 90, no_suction_seconds: hour - 90 }
 }
 
 test "one more liter brings suction back" {
   var pool = pool_with(1320 * 32 - 1)
   filling = Controls { ..pumping(:recirculate), tap_open: true }
-  expect pool.advance(0, still, filling).pump.state == :no_suction
-  report = pool.advance(4, still, filling)
+  expect pool.advance(0, still, tariff, filling).pump.state == :no_suction
+  report = pool.advance(4, still, tariff, filling)
   expect report.ledger.tap == 1 and report.pump.state == :pumping
 }
 
 test "a closed valve blocks the pump" {
   var pool = pool_with(44_800)
-  report = pool.advance(minute, still, pumping(:closed))
+  report = pool.advance(minute, still, tariff, pumping(:closed))
   expect report.pump == Duty { state: :blocked, kpa: 160.0, watts: 500.0 }
   expect report.pump_time == PumpTime { blocked_seconds: minute }
 }
 
 test "an open waste valve loses nothing while the pump is off" {
   var pool = pool_with(44_800)
-  report = pool.advance(hour, still, Controls { ..pumping(:waste), pump_on: false })
+  report = pool.advance(hour, still, tariff, Controls { ..pumping(:waste), pump_on: false })
   expect report.liters == 44_800 and report.pump == Duty { state: :off }
 }

@@ -2,13 +2,13 @@ import ../model/controls { Controls, FilterValve, Intakes }
 import ../model/roof { Panels }
 import ../model/weather { Weather }
 import ../pool { Design, Pool, Report, Start }
-import ./farmhouse { design, hour, idle, minute, night, noon, pumping, start }
+import ./farmhouse { design, hour, idle, minute, night, noon, pumping, start, tariff }
 
 fn over_roof(valve: FilterValve) -> Controls { Controls { ..pumping(valve), roof_open: true } }
 
 fn run(panels: Panels, seconds: Int, weather: Weather, controls: Controls) -> Report {
   var pool = Pool.new(Design { ..design, panels }, Start { ..start, celsius: 25.0 })
-  pool.advance(seconds, weather, controls)
+  pool.advance(seconds, weather, tariff, controls)
 }
 
 test "the panels warm the pool at noon, by the heat that they report" {

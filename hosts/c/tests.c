@@ -16,6 +16,7 @@ static void expect(bool is_true, const char *condition, int line) {
 
 // The air is too damp for the pool to evaporate.
 static const pool_Weather still = {.air_celsius = 20, .humidity_percent = 100};
+static const pool_Tariff tariff = {.electricity_per_kwh = 20000, .water_per_m3 = 200000};
 static const pool_Controls idle = {.tap_open = false};
 
 static pool_Pool new_pool(const pool_Design *design, const pool_Start *start) {
@@ -25,7 +26,7 @@ static pool_Pool new_pool(const pool_Design *design, const pool_Start *start) {
 }
 
 static pool_Report run(pool_Pool *pool, int64_t seconds, pool_Weather weather, pool_Controls controls) {
-  pool_ReportOrOutOfRange result = pool_Pool_advance(pool, seconds, &weather, &controls);
+  pool_ReportOrOutOfRange result = pool_Pool_advance(pool, seconds, &weather, &tariff, &controls);
   EXPECT(result.kind == pool_ReportOrOutOfRange_ok);
   pool_Ledger in = result.ok.ledger;
   EXPECT(result.ok.liters == in.start + in.rain + in.tap - in.evaporated - in.waste - in.overflow);
@@ -34,7 +35,8 @@ static pool_Report run(pool_Pool *pool, int64_t seconds, pool_Weather weather, p
 
 static void test_the_tap_fills_the_pool(void) {
   pool_Pool pool = new_pool(&farmhouse, &first_of_may);
-  EXPECT(run(&pool, HOUR, still, (pool_Controls){.tap_open = true}).ledger.tap == 900);
+  pool_Report report = run(&pool, HOUR, still, (pool_Controls){.tap_open = true});
+  EXPECT(report.ledger.tap == 900 && report.cost.water == 180);
 }
 
 static void test_draining_stops_at_the_skimmer(void) {
@@ -50,7 +52,7 @@ static void test_a_faulty_sensor_is_named_and_the_pool_carries_on(void) {
   pool_Weather faulty = still;
   faulty.rain_mm_per_hour = NAN;
 
-  pool_ReportOrOutOfRange result = pool_Pool_advance(&pool, HOUR, &faulty, &idle);
+  pool_ReportOrOutOfRange result = pool_Pool_advance(&pool, HOUR, &faulty, &tariff, &idle);
   EXPECT(result.kind == pool_ReportOrOutOfRange_failed);
   pool_Str label = pool_Field_label(result.failed.field);
   EXPECT(label.size == strlen("rain_mm_per_hour") && !memcmp(label.data, "rain_mm_per_hour", label.size));
