@@ -1,10 +1,12 @@
 // Models a swimming pool for a C program that keeps the clock, the sensors and the relays.
 
+part rules
+
 // A panic would abort that program.
 must only panic explicitly
 
 import ./model/bill { Bill, Cost, Tariff }
-import ./model/controls { Controls }
+import ./model/controls { Controls, Intakes }
 import ./model/dust { Clarity, Dust, Filter }
 import ./model/heat { Body }
 import ./model/hydraulics { Circuit, Duty, Pump, PumpState }
@@ -112,6 +114,14 @@ export fn Pool.advance(
   tariff: Tariff,
   controls: Controls,
 ) -> Report fails OutOfRange {
+  spec before = old self
+
+  // A call is refused only for a number that's out of range, and then it changes nothing.
+  claim succeeds == (0 <= seconds <= max_seconds and weather.is_valid() and tariff.is_valid())
+  claim if fails { identical(self, before) }
+  claim if succeeds { @controls == controls and identical(result, @report()) }
+  claim if succeeds { @follows_rules_since(before, tariff) }
+
   input.check_whole(:seconds, seconds, 0, max_seconds)
   weather.check()
   tariff.check()
@@ -122,6 +132,8 @@ export fn Pool.advance(
   longest_step = if controls.pumps_to_waste() { 1 } else { 60 }
   var left = seconds
   while left > 0 {
+    invariant @controls == controls and @follows_rules_since(before, tariff)
+
     step = min(left, longest_step)
     @step(step, weather, tariff)
     left -= step
@@ -134,6 +146,22 @@ export fn Pool.advance(
 export fn Pool.report(self) -> Report {
   // No liter appears or vanishes.
   claim result.liters == result.ledger.balance()
+  claim result.liters == @water.liters and result.ledger == @water.ledger
+  claim 0 <= result.level_mm <= @water.basin.rim_mm
+
+  // A pump that's on runs dry exactly when no open intake is under water, and then nothing flows.
+  claim (result.pump.state == :no_suction)
+    == (@controls.pump_on and not @water.basin.feeds(@controls.intakes, result.liters))
+  claim if result.pump.state != :pumping { result.pump.flow_m3h == 0.0 }
+
+  // The owner has been told to refill by the time that any intake is dry.
+  claim result.warnings.refill == (result.level_mm < @water.basin.refill_mm)
+  claim every open: Intakes {
+    if open != Intakes {} and not @water.basin.feeds(open, result.liters) { result.warnings.refill }
+  }
+
+  claim result.warnings.rinse_filter
+    == (result.dust.in_filter_grams >= @design.filter.capacity_grams)
 
   Report {
     clarity: @dust.clarity(@water.liters),
@@ -180,6 +208,7 @@ type StepSeconds = Int where 1 <= it <= 60
 
 fn Pool.step(edit self, seconds: StepSeconds, weather: Weather, tariff: Tariff) {
   proved require tariff.is_valid()
+  claim @controls == old @controls and @follows_rules_since(old self, tariff)
 
   duty = @duty()
   @pump_time.add(duty.state, seconds)
@@ -249,9 +278,9 @@ fn Pool.take_in_water(edit self, seconds: F64, weather: Weather, tariff: Tariff)
   proved require tariff.is_valid()
 
   rain_per_second = weather.rain_mm_per_hour * F64(@design.basin.surface_m2) / 3600.0
-  tap_per_second = if @controls.tap_open { @design.tap_liters_per_minute / 60.0 } else { 0.0 }
+  tap_per_second = @design.tap_liters_per_minute / 60.0
   rain = @rain_meter.count(rain_per_second * seconds)
-  tap = @tap_meter.count(tap_per_second * seconds)
+  tap = if @controls.tap_open { @tap_meter.count(tap_per_second * seconds) } else { 0 }
   @celsius = @body().celsius_with(rain, max(weather.air_celsius, heat.freezing))
   @celsius = @body().celsius_with(tap, @design.tap_celsius)
   spilled = @water.pour(rain, tap)

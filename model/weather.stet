@@ -13,7 +13,18 @@ pub data Weather {
   dust_mg_per_m2_hour: F64,
 }
 
+pub spec fn Weather.is_valid(self) -> Bool {
+  -90.0 <= @air_celsius <= 60.0
+    and 0.0 <= @humidity_percent <= 100.0
+    and 0.0 <= @wind_m_per_second <= 120.0
+    and 0.0 <= @sun_watts_per_m2 <= 2500.0
+    and 0.0 <= @rain_mm_per_hour <= 3000.0
+    and 0.0 <= @dust_mg_per_m2_hour <= 1e6
+}
+
 pub fn Weather.check(self) fails OutOfRange {
+  claim succeeds == @is_valid()
+
   input.check(:air_celsius, @air_celsius, -90.0, 60.0)
   input.check(:humidity_percent, @humidity_percent, 0.0, 100.0)
   input.check(:wind_m_per_second, @wind_m_per_second, 0.0, 120.0)
