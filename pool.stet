@@ -91,6 +91,12 @@ pub type Pool {
 
 // Makes a pool whose pump is off.
 export fn Pool.new(design: Design, start: Start) -> Pool fails OutOfRange {
+  claim if succeeds {
+    identical(result.design, design)
+      and result.water.basin == design.basin
+      and result.water.ledger == Ledger { start: start.liters }
+  }
+
   design.check_equipment()
   input.check(:start_celsius, start.celsius, heat.freezing, heat.boiling)
   start.dust.check()
@@ -148,6 +154,8 @@ export fn Pool.report(self) -> Report {
   claim result.liters == result.ledger.balance()
   claim result.liters == @water.liters and result.ledger == @water.ledger
   claim 0 <= result.level_mm <= @water.basin.rim_mm
+  claim result.level_mm == result.liters / @water.basin.surface_m2
+  claim identical(result.cost, @bill.cost())
 
   // A pump that's on runs dry exactly when no open intake is under water, and then nothing flows.
   claim (result.pump.state == :no_suction)
@@ -209,6 +217,12 @@ type StepSeconds = Int where 1 <= it <= 60
 fn Pool.step(edit self, seconds: StepSeconds, weather: Weather, tariff: Tariff) {
   proved require tariff.is_valid()
   claim @controls == old @controls and @follows_rules_since(old self, tariff)
+
+  // Without suction, nothing goes to waste or through the filter.
+  claim if not @water.basin.feeds(@controls.intakes, old @water.liters) {
+    @water.ledger.waste == old @water.ledger.waste
+      and identical(@dust.in_filter_grams, old @dust.in_filter_grams)
+  }
 
   duty = @duty()
   @pump_time.add(duty.state, seconds)

@@ -52,3 +52,29 @@ spec fn Pool.charges_for_what_was_used(self, before: Pool, tariff: Tariff) -> Bo
     and @bill.priced_joules - before.bill.priced_joules == joules * tariff.electricity_per_kwh.units
     and @bill.priced_liters - before.bill.priced_liters == liters * tariff.water_per_m3.units
 }
+
+spec fn Pool.has_flow_on_roof(self) -> Bool {
+  @controls.pump_on
+    and @controls.roof_open
+    and @controls.filter_valve is :filter | :recirculate
+    and @water.basin.feeds(@controls.intakes, @water.liters)
+    and @duty().flow_m3h > 0.0
+}
+
+// Without a flow through the panels, a step ends at just the temperature that it would if they had
+// no area at all.
+pub fn dry_panels_do_nothing(
+  pool: Pool,
+  seconds: StepSeconds,
+  weather: Weather,
+  tariff: Tariff,
+) -> ProofOnly<Bool> {
+  proved require tariff.is_valid() and not pool.has_flow_on_roof()
+  claim result
+
+  var with_panels = copy pool, without = copy pool
+  without.design.panels.area_m2 = 0.0
+  with_panels.step(seconds, weather, tariff)
+  without.step(seconds, weather, tariff)
+  proof_only(identical(with_panels.celsius, without.celsius))
+}

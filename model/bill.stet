@@ -63,6 +63,10 @@ pub fn Bill.charge_water(edit self, liters: Size, tariff: Tariff) {
 pub data Cost { kwh: F64, electricity: Euros, water: Euros }
 
 pub fn Bill.cost(self) -> Cost {
+  // Each amount is within half a cent of the exact one.
+  claim (result.electricity.units * 3_600_000_000 - @priced_joules).abs() <= 1_800_000_000
+  claim (result.water.units * 1_000_000 - @priced_liters).abs() <= 500_000
+
   Cost {
     kwh: F64(@joules) / F64(joules_per_kwh),
     electricity: nearest_cent(@priced_joules, joules_per_kwh * units_per_cent),
