@@ -64,10 +64,44 @@ static void test_an_empty_design_is_refused(void) {
   EXPECT(pool_Pool_new(&(pool_Design){0}, &first_of_may).kind == pool_PoolOrOutOfRange_failed);
 }
 
+static void test_a_restarted_daemon_resumes_from_a_report(void) {
+  pool_Weather dusty = {.air_celsius = 30, .humidity_percent = 30, .sun_watts_per_m2 = 500, .dust_mg_per_m2_hour = 100};
+  pool_Controls heating = {.pump_on = true, .intakes.skimmer = true, .roof_open = true};
+  pool_Pool pool = new_pool(&farmhouse, &first_of_may);
+  pool_Report saved = run(&pool, DAY, dusty, heating);
+  pool_Pool resumed = new_pool(&farmhouse, &(pool_Start){.liters = saved.liters, .celsius = saved.celsius, .dust = saved.dust});
+
+  pool_Report expected = run(&pool, DAY, dusty, heating), actual = run(&resumed, DAY, dusty, heating);
+  EXPECT(llabs(actual.liters - expected.liters) <= 1 && fabs(actual.celsius - expected.celsius) < 0.001);
+  EXPECT(fabs(actual.turbidity_ntu - expected.turbidity_ntu) < 0.001);
+}
+
+// Rinsing takes the shortest steps, so this is the most work that one call can ask for.
+static void test_the_largest_pool_for_the_longest_time(void) {
+  pool_Design lake = farmhouse;
+  lake.basin = (pool_Basin){.surface_m2 = 10000, .rim_mm = 10000, .refill_mm = 1};
+  lake.pump = (pool_Pump){.shutoff_kpa = 1000, .shutoff_watts = 1e5, .max_flow_m3h = 1000, .max_flow_watts = 1e5};
+  lake.tap_liters_per_minute = 10000;
+  pool_Pool pool = new_pool(&lake, &(pool_Start){.liters = 100000000, .celsius = 100});
+
+  pool_Weather worst = {.air_celsius = 60, .wind_m_per_second = 120, .sun_watts_per_m2 = 2500,
+                        .rain_mm_per_hour = 3000, .dust_mg_per_m2_hour = 1e6};
+  pool_Controls rinsing = {.pump_on = true, .intakes.floor_drain = true, .filter_valve = pool_FilterValve_rinse,
+                           .tap_open = true};
+  pool_Report report = run(&pool, pool_max_seconds, worst, rinsing);
+
+  const int64_t hours = 366 * 24;
+  EXPECT(report.ledger.rain == hours * 3000 * 10000 && report.ledger.tap == hours * 60 * 10000);
+  EXPECT(report.cost.kwh == hours * 100 && report.cost.electricity == hours * 100 * 20);
+  EXPECT(report.pump_time.pumping_seconds == pool_max_seconds);
+}
+
 int main(void) {
   test_the_tap_fills_the_pool();
   test_draining_stops_at_the_skimmer();
   test_a_faulty_sensor_is_named_and_the_pool_carries_on();
   test_an_empty_design_is_refused();
+  test_a_restarted_daemon_resumes_from_a_report();
+  test_the_largest_pool_for_the_longest_time();
   puts("The C tests passed.");
 }
