@@ -12,3 +12,16 @@
 5. I pay for electricity only while the pump is on, and for water only while the tap is open, at the tariff of that moment.
 6. The flow is the one at which the pump's pressure meets the resistance of the pipes and the filter.
 7. A bad reading is refused and changes nothing. It doesn't bring down the daemon that holds my relays.
+
+## Other rules
+- A level exactly at an intake still feeds it, so draining stops one liter below. The floor drain feeds until the pool is empty. With every intake closed, there's no suction.
+- The pump primes itself again as soon as an open intake is covered. Running dry takes half of its shutoff power, and running blocked takes all of it. Neither damages it or warms the water.
+- `blocked` means that the filter valve is closed, or that the roof is higher than the pump can lift.
+- Rinsing and draining go through the same resistance as the pool's pipes, and never reach the roof. Nothing siphons while the pump is off.
+- The library never works a valve itself. An open roof valve at night cools the pool, and an open tap overflows it and is still paid for.
+- Warnings and the pump's state describe the end of a call. `pump_time` shows whether the pump ran dry or blocked during it.
+- Time runs in steps of a minute, or of a second while the pump is set to send water to waste. So one long call gives just what its minutes would, and other ways of cutting it up differ slightly.
+- Rain, tap water, evaporation and waste are each rounded to whole liters, and the fraction is carried forward.
+- Rain arrives at the air's temperature. Dew is ignored, and the water stays from 0 to 100 °C.
+- One call covers from 0 seconds to 366 days. Other numbers have generous physical ranges, and one outside its range is refused rather than corrected, even a humidity of 100.5%.
+- Electricity may have a negative price, and water may not. Half a cent rounds up. Standing charges and taxes aren't added.
