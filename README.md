@@ -51,9 +51,9 @@ These hold for every call that returns. The claims are in pool.stet, rules.stet 
 - **Panels.** Unless the pump is on, has suction and finds a flow by way of the roof, the pool's temperature is just what it would be if the panels had no area.
 - **Warnings.** The refill warning is on exactly when the level is below its mark, and so whenever any intake is dry. The rinse warning is on exactly when the filter holds its capacity or more.
 - **Cost.** No electricity is used while the pump is off, and no tap water while the tap is shut. Each joule and liter that's counted is charged at the price given in that call, and the totals are right to the nearest cent.
-- **Bad readings.** `advance` refuses exactly those times, readings and prices that are out of range, including NaN, and then changes nothing.
+- **Bad readings.** `advance` refuses exactly those times, readings, prices and valve positions that are out of range, including NaN, and then changes nothing.
 
 ## What's only tested
 How much happens is only tested: the flow and the pump's power, the dust that's trapped or rinsed, the heat, and the liters that fall, evaporate or are pumped. The tests compare those with figures worked out by hand, compare the flow with a search, and run pools at the ends of every range. The refusal of a bad design is only tested too, as are the C programs. test/hosts.sh builds and runs those.
 
-Three things are checked at run time, and would abort the process: that an enum from C is one of its constants, that one step moves under a billion liters or joules, which the ranges of the inputs should ensure, and that no total overflows, which takes thousands of simulated years.
+Three things are checked at run time, and would abort the process: that the field given to `pool_Field_label` is one of its constants, as any from the library is, that one step moves under a billion liters or joules, which the ranges of the inputs should ensure, and that no total overflows, which takes thousands of simulated years.

@@ -6,7 +6,7 @@ part rules
 must only panic explicitly
 
 import ./model/bill { Bill, Cost, Tariff }
-import ./model/controls { Controls, Intakes }
+import ./model/controls { Controls, Intakes, Settings }
 import ./model/dust { Clarity, Dust, Filter }
 import ./model/heat { Body }
 import ./model/hydraulics { Circuit, Duty, Pump, PumpState }
@@ -78,7 +78,7 @@ pub type Pool {
   water: Water,
   celsius: F64,
   dust: Dust,
-  controls: Controls = Controls {},
+  settings: Settings = Settings {},
   bill: Bill = Bill.new(),
   roof_joules: F64 = 0.0,
   pump_time: PumpTime = PumpTime {},
@@ -123,22 +123,28 @@ export fn Pool.advance(
   spec before = old self
 
   // A call is refused only for a number that's out of range, and then it changes nothing.
-  claim succeeds == (0 <= seconds <= max_seconds and weather.is_valid() and tariff.is_valid())
+  claim succeeds
+    == (0 <= seconds <= max_seconds
+      and weather.is_valid()
+      and tariff.is_valid()
+      and controls.is_valid())
   claim if fails { identical(self, before) }
-  claim if succeeds { @controls == controls and identical(result, @report()) }
+  claim if succeeds {
+    @settings.controls() == controls and identical(result, @report())
+  }
+
   claim if succeeds { @follows_rules_since(before, tariff) }
 
   input.check_whole(:seconds, seconds, 0, max_seconds)
   weather.check()
   tariff.check()
-
-  @controls = controls
+  @settings = controls.checked()
 
   // A pump can empty a pool quickly, so the moment when it loses suction is found to the second.
-  longest_step = if controls.pumps_to_waste() { 1 } else { 60 }
+  longest_step = if @settings.pumps_to_waste() { 1 } else { 60 }
   var left = seconds
   while left > 0 {
-    invariant @controls == controls and @follows_rules_since(before, tariff)
+    invariant @settings.controls() == controls and @follows_rules_since(before, tariff)
 
     step = min(left, longest_step)
     @step(step, weather, tariff)
@@ -159,7 +165,7 @@ export fn Pool.report(self) -> Report {
 
   // A pump that's on runs dry exactly when no open intake is under water, and then nothing flows.
   claim (result.pump.state == :no_suction)
-    == (@controls.pump_on and not @water.basin.feeds(@controls.intakes, result.liters))
+    == (@settings.pump_on and not @water.basin.feeds(@settings.intakes, result.liters))
   claim if result.pump.state != :pumping { result.pump.flow_m3h == 0.0 }
 
   // The owner has been told to refill by the time that any intake is dry.
@@ -191,19 +197,19 @@ export fn Pool.report(self) -> Report {
 }
 
 fn Pool.duty(self) -> Duty {
-  if not @controls.pump_on { return Duty { state: :off } }
-  if not @water.has_suction(@controls.intakes) { return @design.pump.running_dry() }
-  if @controls.filter_valve.outlet == :nowhere { return @design.pump.running_at(0.0) }
+  if not @settings.pump_on { return Duty { state: :off } }
+  if not @water.has_suction(@settings.intakes) { return @design.pump.running_dry() }
+  if @settings.filter_valve.outlet == :nowhere { return @design.pump.running_at(0.0) }
   @design.pump.running_at(@design.pump.flow_through(@circuit()))
 }
 
 fn Pool.circuit(self) -> Circuit {
   var circuit = Circuit { pipes_kpa: @design.pipes_kpa }
-  if @controls.filter_valve.passes_sand {
+  if @settings.filter_valve.passes_sand {
     circuit.filter_kpa = @design.filter.resistance_kpa(@dust)
   }
 
-  if @controls.routes_over_roof() {
+  if @settings.routes_over_roof() {
     circuit.pipes_kpa += @design.panels.pipes_kpa
     circuit.lift_kpa = @design.panels.lift_kpa()
   }
@@ -216,10 +222,10 @@ type StepSeconds = Int where 1 <= it <= 60
 
 fn Pool.step(edit self, seconds: StepSeconds, weather: Weather, tariff: Tariff) {
   proved require tariff.is_valid()
-  claim @controls == old @controls and @follows_rules_since(old self, tariff)
+  claim @settings == old @settings and @follows_rules_since(old self, tariff)
 
   // Without suction, nothing goes to waste or through the filter.
-  claim if not @water.basin.feeds(@controls.intakes, old @water.liters) {
+  claim if not @water.basin.feeds(@settings.intakes, old @water.liters) {
     @water.ledger.waste == old @water.ledger.waste
       and identical(@dust.in_filter_grams, old @dust.in_filter_grams)
   }
@@ -228,7 +234,7 @@ fn Pool.step(edit self, seconds: StepSeconds, weather: Weather, tariff: Tariff) 
   @pump_time.add(duty.state, seconds)
   @bill.charge_electricity(@electricity_meter.count(duty.watts * F64(seconds)), tariff)
   if duty.state == :pumping { @move_water(duty.flow_m3h * 1000.0 * F64(seconds) / 3600.0) }
-  if duty.state == :pumping and @controls.routes_over_roof() {
+  if duty.state == :pumping and @settings.routes_over_roof() {
     @trade_heat_on_roof(F64(seconds), duty.flow_m3h, weather)
   }
 
@@ -247,7 +253,7 @@ fn PumpTime.add(edit self, state: PumpState, seconds: StepSeconds) {
 }
 
 fn Pool.move_water(edit self, liters: F64) {
-  match @controls.filter_valve {
+  match @settings.filter_valve {
     :filter => @dust.trap(@design.filter, liters, @water.liters)
     :rinse => {
       gone = @send_to_waste(liters)
@@ -260,7 +266,7 @@ fn Pool.move_water(edit self, liters: F64) {
 
 // Returns the whole liters that went.
 fn Pool.send_to_waste(edit self, liters: F64) -> Size {
-  gone = @water.pump_to_waste(@waste_meter.count(liters), @controls.intakes)
+  gone = @water.pump_to_waste(@waste_meter.count(liters), @settings.intakes)
   @dust.carry_off(gone, @water.liters)
   gone
 }
@@ -294,7 +300,7 @@ fn Pool.take_in_water(edit self, seconds: F64, weather: Weather, tariff: Tariff)
   rain_per_second = weather.rain_mm_per_hour * F64(@design.basin.surface_m2) / 3600.0
   tap_per_second = @design.tap_liters_per_minute / 60.0
   rain = @rain_meter.count(rain_per_second * seconds)
-  tap = if @controls.tap_open { @tap_meter.count(tap_per_second * seconds) } else { 0 }
+  tap = if @settings.tap_open { @tap_meter.count(tap_per_second * seconds) } else { 0 }
   @celsius = @body().celsius_with(rain, max(weather.air_celsius, heat.freezing))
   @celsius = @body().celsius_with(tap, @design.tap_celsius)
   spilled = @water.pour(rain, tap)

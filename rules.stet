@@ -31,33 +31,33 @@ spec fn Pool.wastes_only_through_an_intake(self, before: Pool) -> Bool {
   poured = now.rain - then.rain + now.tap - then.tap
   before_last_liter = before.water.liters + poured - (wasted - 1)
   wasted == 0
-    or (@controls.pump_on
-      and @controls.filter_valve is :rinse | :waste
-      and @water.basin.feeds(@controls.intakes, before_last_liter))
+    or (@settings.pump_on
+      and @settings.filter_valve is :rinse | :waste
+      and @water.basin.feeds(@settings.intakes, before_last_liter))
 }
 
 spec fn Pool.uses_roof_only_with_flow(self, before: Pool) -> Bool {
   identical(@roof_joules, before.roof_joules)
-    or (@controls.pump_on
-      and @controls.roof_open
-      and @controls.filter_valve is :filter | :recirculate
+    or (@settings.pump_on
+      and @settings.roof_open
+      and @settings.filter_valve is :filter | :recirculate
       and @pump_time.pumping_seconds > before.pump_time.pumping_seconds)
 }
 
 spec fn Pool.charges_for_what_was_used(self, before: Pool, tariff: Tariff) -> Bool {
   joules = @bill.joules - before.bill.joules
   liters = @water.ledger.tap - before.water.ledger.tap
-  (@controls.pump_on or joules == 0)
-    and (@controls.tap_open or liters == 0)
+  (@settings.pump_on or joules == 0)
+    and (@settings.tap_open or liters == 0)
     and @bill.priced_joules - before.bill.priced_joules == joules * tariff.electricity_per_kwh.units
     and @bill.priced_liters - before.bill.priced_liters == liters * tariff.water_per_m3.units
 }
 
 spec fn Pool.has_flow_on_roof(self) -> Bool {
-  @controls.pump_on
-    and @controls.roof_open
-    and @controls.filter_valve is :filter | :recirculate
-    and @water.basin.feeds(@controls.intakes, @water.liters)
+  @settings.pump_on
+    and @settings.roof_open
+    and @settings.filter_valve is :filter | :recirculate
+    and @water.basin.feeds(@settings.intakes, @water.liters)
     and @duty().flow_m3h > 0.0
 }
 

@@ -1,3 +1,5 @@
+import ./input { OutOfRange }
+
 // Which of the valves on the pump's suction side are open.
 pub data Intakes { skimmer: Bool = false, wall: Bool = false, floor_drain: Bool = false }
 
@@ -16,18 +18,64 @@ pub table FilterValve | passes_sand: Bool | outlet: Outlet {
   closed              | false             | :nowhere
 }
 
+// Returns the position that has this number, or refuses a number that none has.
+export fn FilterValve.at(position: Int) -> FilterValve fails OutOfRange {
+  claim succeeds == (0 <= position <= 4)
+  claim if succeeds { Int(result) == position }
+
+  input.check_whole(:filter_valve, position, 0, FilterValve.all.size - 1)
+  FilterValve.all[position]
+}
+
 // The valve positions and the pump command.
 pub data Controls {
   pump_on: Bool = false,
   intakes: Intakes = Intakes {},
-  filter_valve: FilterValve = :filter,
+  // One of FilterValve's constants. It's a plain number so that any other can be refused, where a
+  // bad FilterValve would abort the caller.
+  filter_valve: Int = Int(FilterValve.filter),
   // Sends all the water that returns to the pool by way of the roof panels.
   roof_open: Bool = false,
   // The tap that refills the pool.
   tap_open: Bool = false,
 }
 
-pub fn Controls.pumps_to_waste(self) -> Bool { @pump_on and @filter_valve.outlet == :waste }
+pub spec fn Controls.is_valid(self) -> Bool { 0 <= @filter_valve <= 4 }
+
+// Controls that have been checked.
+pub data Settings {
+  pump_on: Bool = false,
+  intakes: Intakes = Intakes {},
+  filter_valve: FilterValve = :filter,
+  roof_open: Bool = false,
+  tap_open: Bool = false,
+}
+
+pub fn Controls.checked(self) -> Settings fails OutOfRange {
+  claim succeeds == @is_valid()
+  claim if succeeds { result.controls() == self }
+
+  Settings {
+    pump_on: @pump_on,
+    intakes: @intakes,
+    filter_valve: FilterValve.at(@filter_valve),
+    roof_open: @roof_open,
+    tap_open: @tap_open,
+  }
+}
+
+// Returns the controls that ask for these settings.
+pub fn Settings.controls(self) -> Controls {
+  Controls {
+    pump_on: @pump_on,
+    intakes: @intakes,
+    filter_valve: Int(@filter_valve),
+    roof_open: @roof_open,
+    tap_open: @tap_open,
+  }
+}
+
+pub fn Settings.pumps_to_waste(self) -> Bool { @pump_on and @filter_valve.outlet == :waste }
 
 // The roof comes after the filter valve, so water that goes to waste never gets there.
-pub fn Controls.routes_over_roof(self) -> Bool { @roof_open and @filter_valve.outlet == :pool }
+pub fn Settings.routes_over_roof(self) -> Bool { @roof_open and @filter_valve.outlet == :pool }

@@ -38,6 +38,7 @@ pub type Field =
   | dust_mg_per_m2_hour
   | electricity_per_kwh
   | water_per_m3
+  | filter_valve
 
 // The field had to be from `low` to `high`, inclusive.
 pub data OutOfRange { field: Field, low: F64, high: F64 }

@@ -1,7 +1,7 @@
 // Runs pools whose numbers are usual, or at either end of what's allowed, through any controls.
 
 import ../model/bill { Tariff }
-import ../model/controls { Controls }
+import ../model/controls { Controls, Settings }
 import ../model/dust { Dust, Filter }
 import ../model/hydraulics { Pump }
 import ../model/input { Field, OutOfRange }
@@ -89,19 +89,19 @@ fn weather_of(picks: [Pick; 6]) -> Weather {
   }
 }
 
-data Spell { seconds: u8, weather: [Pick; 6], controls: Controls }
+data Spell { seconds: u8, weather: [Pick; 6], settings: Settings }
 
 // The pressure that the reported flow needs, from the design's own descriptions.
-fn needed_kpa(design: Design, controls: Controls, report: Report) -> F64 {
+fn needed_kpa(design: Design, settings: Settings, report: Report) -> F64 {
   share = report.pump.flow_m3h / 10.0
   var kpa = design.pipes_kpa * share * share
-  if controls.filter_valve is :filter | :rinse {
+  if settings.filter_valve is :filter | :rinse {
     fullness = report.dust.in_filter_grams / design.filter.capacity_grams
     kpa += (design.filter.clean_kpa + (design.filter.full_kpa - design.filter.clean_kpa) * fullness)
       * share
   }
 
-  if controls.roof_open and controls.filter_valve is :filter | :recirculate {
+  if settings.roof_open and settings.filter_valve is :filter | :recirculate {
     kpa += design.panels.pipes_kpa * share * share + design.panels.height_m * 9.81
   }
 
@@ -116,13 +116,13 @@ test "every report makes sense" (equipment: [Pick; 19], state: [Pick; 4], spells
   for spell in spells {
     before = pool.report()
     weather = weather_of(spell.weather)
-    report = pool.advance(spell.seconds, weather, tariff, spell.controls)
+    report = pool.advance(spell.seconds, weather, tariff, spell.settings.controls())
     expect 0.0 <= report.celsius <= 100.0 and report.roof_heat_kwh.is_finite()
     expect 0.0 <= report.turbidity_ntu < F64.infinity()
     expect report.dust.in_water_grams >= 0.0 and report.dust.in_filter_grams >= 0.0
-    expect (report.pump.watts > 0.0) == spell.controls.pump_on
+    expect (report.pump.watts > 0.0) == spell.settings.pump_on
     if report.pump.state == :pumping {
-      expect report.pump.kpa.is_near(needed_kpa(design, spell.controls, report), 1e-9)
+      expect report.pump.kpa.is_near(needed_kpa(design, spell.settings, report), 1e-9)
     }
 
     // Dust only comes from the air, and only leaves with water.
@@ -136,7 +136,8 @@ test "every report makes sense" (equipment: [Pick; 19], state: [Pick; 4], spells
   }
 }
 
-test "one long call gives just what its minutes do" (weather: [Pick; 6], controls: Controls) {
+test "one long call gives just what its minutes do" (weather: [Pick; 6], settings: Settings) {
+  controls = settings.controls()
   var whole = farmhouse.pool_with(44_800), by_minutes = farmhouse.pool_with(44_800)
   for _ in 0..10 {
     _ = by_minutes.advance(minute, weather_of(weather), tariff, controls)
@@ -213,4 +214,12 @@ test "an absurd reading is refused by name" {
   var pool = farmhouse.pool_with(44_800)
   expect pool.advance(hour, weather, tariff, idle) fails OutOfRange { field: named, .. }
     and named == field
+}
+
+test "a valve position that doesn't exist is refused by name" {
+  var pool = farmhouse.pool_with(44_800)
+  before = pool.advance(minute, noon, tariff, pumping(:filter))
+  faulty = Controls { filter_valve: each(-1, 5, 256), tap_open: true }
+  expect pool.advance(hour, noon, tariff, faulty) fails OutOfRange { field: :filter_valve, .. }
+  expect pool.report() == before
 }

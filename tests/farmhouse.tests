@@ -87,5 +87,5 @@ pub fn pumping(
   filter_valve: FilterValve,
   intakes: Intakes = Intakes { skimmer: true },
 ) -> Controls {
-  Controls { pump_on: true, intakes, filter_valve }
+  Controls { pump_on: true, intakes, filter_valve: Int(filter_valve) }
 }

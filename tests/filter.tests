@@ -1,4 +1,4 @@
-import ../model/controls { Controls, Intakes }
+import ../model/controls { Controls, FilterValve, Intakes }
 import ../model/dust { Clarity, Dust }
 import ../model/weather { Weather }
 import ../pool { Pool, Start }
@@ -72,7 +72,10 @@ test "rinsing cleans the filter, and its water is counted as waste" {
 
 test "the filter stays dirty if no water goes backward through it" {
   var pool = dusty_pool(0.0, 200.0)
-  controls = each(pumping(:waste), pumping(:rinse, Intakes {}), Controls { filter_valve: :rinse })
+  controls = each(pumping(:waste), pumping(:rinse, Intakes {}), Controls {
+    filter_valve: Int(FilterValve.rinse),
+  })
+
   expect pool.advance(3 * minute, still, tariff, controls).dust.in_filter_grams == 200.0
 }
 

@@ -60,6 +60,23 @@ static void test_a_faulty_sensor_is_named_and_the_pool_carries_on(void) {
   run(&pool, HOUR, still, idle);
 }
 
+static void test_a_bad_valve_position_is_refused_and_changes_nothing(void) {
+  // A byte would take 256 and 259 for `filter` and `waste`.
+  const int64_t positions[] = {5, 6, 255, 256, 259, -1, INT64_MIN, INT64_MAX};
+  pool_Pool pool = new_pool(&farmhouse, &first_of_may);
+  for (size_t i = 0; i < sizeof positions / sizeof *positions; i++) {
+    pool_Controls faulty = {.pump_on = true, .intakes.skimmer = true, .filter_valve = positions[i], .tap_open = true};
+    pool_ReportOrOutOfRange result = pool_Pool_advance(&pool, HOUR, &still, &tariff, &faulty);
+    EXPECT(result.kind == pool_ReportOrOutOfRange_failed && result.failed.field == pool_Field_filter_valve);
+    EXPECT(result.failed.low == pool_FilterValve_filter && result.failed.high == pool_FilterValve_closed);
+
+    pool_Report report = pool_Pool_report(&pool);
+    EXPECT(report.liters == first_of_may.liters && report.pump.state == pool_PumpState_off);
+  }
+
+  run(&pool, HOUR, still, idle);
+}
+
 static void test_an_empty_design_is_refused(void) {
   EXPECT(pool_Pool_new(&(pool_Design){0}, &first_of_may).kind == pool_PoolOrOutOfRange_failed);
 }
@@ -100,6 +117,7 @@ int main(void) {
   test_the_tap_fills_the_pool();
   test_draining_stops_at_the_skimmer();
   test_a_faulty_sensor_is_named_and_the_pool_carries_on();
+  test_a_bad_valve_position_is_refused_and_changes_nothing();
   test_an_empty_design_is_refused();
   test_a_restarted_daemon_resumes_from_a_report();
   test_the_largest_pool_for_the_longest_time();
