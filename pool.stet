@@ -1,6 +1,6 @@
 // Models a swimming pool for a C program that keeps the clock, the sensors and the relays.
 
-part rules
+part rules, steps
 
 // A panic would abort that program.
 must only panic explicitly
@@ -135,6 +135,11 @@ export fn Pool.advance(
 
   claim if succeeds { @follows_rules_since(before, tariff) }
 
+  // A call takes its steps and does nothing else, so what's proved of a step holds all through it.
+  claim if succeeds {
+    identical(before.under(@settings).after(seconds, pace(@settings), weather, tariff), some(self))
+  }
+
   input.check_whole(:seconds, seconds, 0, max_seconds)
   weather.check()
   tariff.check()
@@ -145,9 +150,15 @@ export fn Pool.advance(
   var left = seconds
   while left > 0 {
     invariant @settings.controls() == controls and @follows_rules_since(before, tariff)
+    invariant identical(
+      @after(left, pace(@settings), weather, tariff),
+      before.under(@settings).after(seconds, pace(@settings), weather, tariff),
+    )
 
     step = min(left, longest_step)
+    spec last = self
     @step(step, weather, tariff)
+    proof rules_carry_on(before, last, self, tariff)
     left -= step
   }
 
@@ -162,6 +173,8 @@ export fn Pool.report(self) -> Report {
   claim 0 <= result.level_mm <= @water.basin.rim_mm
   claim result.level_mm == result.liters / @water.basin.surface_m2
   claim identical(result.cost, @bill.cost())
+  claim identical(result.celsius, @celsius) and identical(result.dust, @dust)
+  claim identical(result.pump, @duty()) and result.pump_time == @pump_time
 
   // A pump that's on runs dry exactly when no open intake is under water, and then nothing flows.
   claim (result.pump.state == :no_suction)

@@ -53,6 +53,12 @@ spec fn Pool.charges_for_what_was_used(self, before: Pool, tariff: Tariff) -> Bo
     and @bill.priced_liters - before.bill.priced_liters == liters * tariff.water_per_m3.units
 }
 
+proof fn rules_carry_on(first: Pool, second: Pool, third: Pool, tariff: Tariff) {
+  require second.follows_rules_since(first, tariff), third.follows_rules_since(second, tariff)
+  require third.settings == second.settings
+  claim third.follows_rules_since(first, tariff)
+}
+
 spec fn Pool.has_flow_on_roof(self) -> Bool {
   @settings.pump_on
     and @settings.roof_open

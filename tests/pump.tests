@@ -38,6 +38,13 @@ test "the moment when suction is lost is found to the second" {
     == PumpTime { pumping_seconds: 90, no_suction_seconds: hour - 90 }
 }
 
+test "a rinse loses suction to the second too" {
+  // By hand, the clean filter slows the flow to 9.106 m³/h, so the 250th liter goes in second 99.
+  var pool = pool_with(1320 * 32 + 249)
+  expect pool.advance(hour, still, tariff, pumping(:rinse)).pump_time
+    == PumpTime { pumping_seconds: 99, no_suction_seconds: hour - 99 }
+}
+
 test "one more liter brings suction back" {
   var pool = pool_with(1320 * 32 - 1)
   filling = Controls { ..pumping(:recirculate), tap_open: true }
