@@ -1,6 +1,6 @@
 // Models a swimming pool for a C program that keeps the clock, the sensors and the relays.
 
-part rules, steps
+part no_flow, rules, steps
 
 // A panic would abort that program.
 must only panic explicitly

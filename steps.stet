@@ -18,6 +18,7 @@ spec fn Pool.after(
   tariff: Tariff,
 ) -> Pool? {
   decreases max(seconds, 0)
+  claim if result is some(last) { last.pump_time.pumping_seconds >= @pump_time.pumping_seconds }
 
   if seconds <= 0 { return self }
   length = min(seconds, longest)

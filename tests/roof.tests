@@ -1,4 +1,5 @@
 import ../model/controls { Controls, FilterValve, Intakes }
+import ../model/dust { Dust }
 import ../model/roof { Panels }
 import ../model/weather { Weather }
 import ../pool { Design, Pool, Report, Start }
@@ -43,6 +44,16 @@ test "with no flow through them, the panels might as well not be there" {
   expect report.roof_heat_kwh == 0.0
   expect report
     == run(Panels { ..design.panels, area_m2: 0.0, height_m: 0.0 }, 5 * minute, weather, controls)
+}
+
+test "a pump that runs dry for hours with the roof open neither warms nor cleans the pool" {
+  weather = each(noon, night)
+  low = Start { ..start, liters: 42_000, dust: Dust { in_water_grams: 50.0, in_filter_grams: 9.0 } }
+  var running = Pool.new(design, low), resting = Pool.new(design, low)
+  dry = running.advance(4 * hour, weather, tariff, over_roof(each(:filter, :recirculate)))
+  off = resting.advance(4 * hour, weather, tariff, idle)
+  expect dry.pump_time.no_suction_seconds == 4 * hour and dry.roof_heat_kwh == 0.0
+  expect (dry.celsius, dry.dust, dry.ledger) == (off.celsius, off.dust, off.ledger)
 }
 
 test "the pump's pressure also pays for the lift and the panels' pipes" {
