@@ -135,6 +135,11 @@ export fn Pool.advance(
 
   claim if succeeds { @follows_rules_since(before, tariff) }
 
+  // Each second that the pump is on is counted, as pumping, dry or blocked.
+  claim if succeeds {
+    @pump_time.total() - before.pump_time.total() == if controls.pump_on { seconds } else { 0 }
+  }
+
   // A call takes its steps and does nothing else, so what's proved of a step holds all through it.
   claim if succeeds {
     identical(before.under(@settings).after(seconds, pace(@settings), weather, tariff), some(self))
@@ -150,6 +155,8 @@ export fn Pool.advance(
   var left = seconds
   while left > 0 {
     invariant @settings.controls() == controls and @follows_rules_since(before, tariff)
+    invariant @pump_time.total() - before.pump_time.total()
+      == if controls.pump_on { seconds - left } else { 0 }
     invariant identical(
       @after(left, pace(@settings), weather, tariff),
       before.under(@settings).after(seconds, pace(@settings), weather, tariff),
@@ -242,6 +249,14 @@ fn Pool.step(edit self, seconds: StepSeconds, weather: Weather, tariff: Tariff) 
     @water.ledger.waste == old @water.ledger.waste
       and identical(@dust.in_filter_grams, old @dust.in_filter_grams)
   }
+
+  // The step's time goes to the state that a report would have shown at its start.
+  spec shown = (old self).duty()
+  claim @pump_time.pumping_seconds - old @pump_time.pumping_seconds
+    == if shown.flow_m3h > 0.0 { seconds } else { 0 }
+  claim @pump_time.no_suction_seconds - old @pump_time.no_suction_seconds
+    == if shown.state == :no_suction { seconds } else { 0 }
+  claim @pump_time.total() - (old @pump_time).total() == if @settings.pump_on { seconds } else { 0 }
 
   duty = @duty()
   @pump_time.add(duty.state, seconds)
