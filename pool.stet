@@ -258,6 +258,11 @@ fn Pool.step(edit self, seconds: StepSeconds, weather: Weather, tariff: Tariff) 
     == if shown.state == :no_suction { seconds } else { 0 }
   claim @pump_time.total() - (old @pump_time).total() == if @settings.pump_on { seconds } else { 0 }
 
+  // It moves what that report's power and flow, the rain and the tap come to in this time.
+  claim @counts_electricity(old self, shown.watts * F64(seconds))
+  claim @counts_waste(old self, shown.flow_m3h * 1000.0 * F64(seconds) / 3600.0)
+  claim @counts_rain_and_tap(old self, F64(seconds), weather)
+
   duty = @duty()
   @pump_time.add(duty.state, seconds)
   @bill.charge_electricity(@electricity_meter.count(duty.watts * F64(seconds)), tariff)
@@ -294,6 +299,8 @@ fn Pool.move_water(edit self, liters: F64) {
 
 // Returns the whole liters that went.
 fn Pool.send_to_waste(edit self, liters: F64) -> Size {
+  claim @counts_waste(old self, liters)
+
   gone = @water.pump_to_waste(@waste_meter.count(liters), @settings.intakes)
   @dust.carry_off(gone, @water.liters)
   gone
@@ -324,6 +331,7 @@ fn Pool.catch_dust(edit self, seconds: F64, weather: Weather) {
 
 fn Pool.take_in_water(edit self, seconds: F64, weather: Weather, tariff: Tariff) {
   proved require tariff.is_valid()
+  claim @counts_rain_and_tap(old self, seconds, weather)
 
   rain_per_second = weather.rain_mm_per_hour * F64(@design.basin.surface_m2) / 3600.0
   tap_per_second = @design.tap_liters_per_minute / 60.0

@@ -32,3 +32,30 @@ fn Pool.stepped(self, seconds: StepSeconds, weather: Weather, tariff: Tariff) ->
   pool.step(seconds, weather, tariff)
   pool
 }
+
+// Every joule that the pump takes is billed, wherever the valves send its water.
+spec fn Pool.counts_electricity(self, before: Pool, joules: F64) -> Bool {
+  @electricity_meter.accounts_for(
+    before.electricity_meter,
+    @bill.joules - before.bill.joules,
+    joules,
+  )
+}
+
+// A pump that's rinsing or draining sends all of its flow to waste, unless it loses suction first.
+spec fn Pool.counts_waste(self, before: Pool, pumped_liters: F64) -> Bool {
+  wasted = @water.ledger.waste - before.water.ledger.waste
+  @settings.filter_valve is not :rinse | :waste
+    or @waste_meter.accounts_for(before.waste_meter, wasted, pumped_liters)
+    or (not @water.basin.feeds(@settings.intakes, before.water.liters - wasted)
+      and F64(wasted) <= pumped_liters + 2.0)
+}
+
+// A millimeter of rain is a liter on each square meter.
+spec fn Pool.counts_rain_and_tap(self, before: Pool, seconds: F64, weather: Weather) -> Bool {
+  (now, then) = (@water.ledger, before.water.ledger)
+  rain = weather.rain_mm_per_hour * F64(@design.basin.surface_m2) / 3600.0 * seconds
+  tap = if @settings.tap_open { @design.tap_liters_per_minute / 60.0 * seconds } else { 0.0 }
+  @rain_meter.accounts_for(before.rain_meter, now.rain - then.rain, rain)
+    and @tap_meter.accounts_for(before.tap_meter, now.tap - then.tap, tap)
+}

@@ -66,6 +66,7 @@ pub fn Bill.cost(self) -> Cost {
   // Each amount is within half a cent of the exact one.
   claim (result.electricity.units * 3_600_000_000 - @priced_joules).abs() <= 1_800_000_000
   claim (result.water.units * 1_000_000 - @priced_liters).abs() <= 500_000
+  claim identical(result.kwh, F64(@joules) / 3.6e6)
 
   Cost {
     kwh: F64(@joules) / F64(joules_per_kwh),

@@ -3,19 +3,32 @@ const max_count = 1_000_000_000
 
 pub type Count = Int where 0 <= it <= max_count
 
+// The most that floating point can lose from one reading.
+const slack = 1e-5
+
 // Counts a stream in whole liters or joules. What's rounded off is carried to the next reading, so
 // a trickle adds up, and the count is never more than a half out.
 pub type Meter { carried: F64 = 0.0 }
+  claim @carried.abs() <= 0.5 + slack
 
 pub fn Meter.new() -> Meter { Meter {} }
 
+// Whether `amount` has all gone into `counted` or been carried, since the meter was as `before`.
+pub spec fn Meter.accounts_for(self, before: Meter, counted: Int, amount: F64) -> Bool {
+  opaque
+
+  if not amount > 0.0 { return counted == 0 and identical(self, before) }
+  0 <= counted <= max_count and (F64(counted) + @carried - before.carried - amount).abs() <= slack
+}
+
 pub fn Meter.count(edit self, amount: F64) -> Count {
   claim if not amount > 0.0 { result == 0 }
+  claim if amount > 0.0 { F64(result) <= amount + 2.0 }
+  claim @accounts_for(old self, result, amount)
 
   if not amount > 0.0 { return 0 }
   due = @carried + amount
-  whole =
-    due.round_half_ceiling().to_int(0, max_count) else panic("checked inputs bound every flow")
+  whole = (due + 0.5).floor().to_int(0, max_count) else panic("checked inputs bound every flow")
   @carried = due - F64(whole)
   whole
 }
