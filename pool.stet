@@ -29,6 +29,16 @@ pub data Design {
   tap_celsius: F64,
 }
 
+spec fn Design.is_valid(self) -> Bool {
+  @basin.is_valid()
+    and @pump.is_valid()
+    and 0.0 <= @pipes_kpa <= 1000.0
+    and @filter.is_valid()
+    and @panels.is_valid()
+    and 0.0 <= @tap_liters_per_minute <= 10_000.0
+    and 0.0 <= @tap_celsius <= 100.0
+}
+
 fn Design.check_equipment(self) fails OutOfRange {
   @pump.check()
   input.check(:pipes_kpa, @pipes_kpa, 0.0, hydraulics.max_kpa)
@@ -40,6 +50,10 @@ fn Design.check_equipment(self) fails OutOfRange {
 
 // The state that the pool is in when the model begins.
 pub data Start { liters: Int, celsius: F64, dust: Dust }
+
+spec fn Start.fits(self, basin: Basin) -> Bool {
+  0 <= @liters <= basin.rim_mm * basin.surface_m2 and 0.0 <= @celsius <= 100.0 and @dust.is_valid()
+}
 
 pub data Warnings {
   // The filter holds its capacity of dust, or more.
@@ -91,10 +105,17 @@ pub type Pool {
 
 // Makes a pool whose pump is off.
 export fn Pool.new(design: Design, start: Start) -> Pool fails OutOfRange {
+  claim never panics
+  claim succeeds == (design.is_valid() and start.fits(design.basin))
   claim if succeeds {
     identical(result.design, design)
       and result.water.basin == design.basin
       and result.water.ledger == Ledger { start: start.liters }
+      and identical(result.celsius, start.celsius)
+      and identical(result.dust, start.dust)
+      and not result.settings.pump_on
+      and result.bill.priced_joules == 0
+      and result.bill.priced_liters == 0
   }
 
   design.check_equipment()
@@ -121,6 +142,11 @@ export fn Pool.advance(
   controls: Controls,
 ) -> Report fails OutOfRange {
   spec before = old self
+
+  // It comes back to the daemon, unless a step moves an absurd amount or a total overflows.
+  claim terminates
+  claim never allocates
+  claim never panics except [Meter.count, totals.add]
 
   // A call is refused only for a number that's out of range, and then it changes nothing.
   claim succeeds
@@ -174,6 +200,8 @@ export fn Pool.advance(
 
 // Reports on the pool, under the controls that it was last given.
 export fn Pool.report(self) -> Report {
+  claim never panics
+
   // No liter appears or vanishes.
   claim result.liters == result.ledger.balance()
   claim result.liters == @water.liters and result.ledger == @water.ledger

@@ -20,6 +20,13 @@ pub data Filter {
 
 const max_grams = 1e9
 
+pub spec fn Filter.is_valid(self) -> Bool {
+  0.0 <= @clean_kpa <= @full_kpa <= 1000.0
+    and 1.0 <= @capacity_grams <= 1e9
+    and 0.0 <= @trapped_share <= 1.0
+    and 1.0 <= @rinse_liters <= 1e6
+}
+
 pub fn Filter.check(self) fails OutOfRange {
   input.check(:filter_clean_kpa, @clean_kpa, 0.0, hydraulics.max_kpa)
   input.check(:filter_full_kpa, @full_kpa, @clean_kpa, hydraulics.max_kpa)
@@ -30,6 +37,10 @@ pub fn Filter.check(self) fails OutOfRange {
 
 // Where the dust is.
 pub data Dust { in_water_grams: F64, in_filter_grams: F64 }
+
+pub spec fn Dust.is_valid(self) -> Bool {
+  0.0 <= @in_water_grams <= 1e9 and 0.0 <= @in_filter_grams <= 1e9
+}
 
 pub fn Dust.check(self) fails OutOfRange {
   input.check(:dust_in_water_grams, @in_water_grams, 0.0, max_grams)

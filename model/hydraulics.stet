@@ -15,6 +15,13 @@ pub data Pump {
 
 pub const max_kpa = 1000.0
 
+pub spec fn Pump.is_valid(self) -> Bool {
+  1.0 <= @shutoff_kpa <= 1000.0
+    and 1.0 <= @shutoff_watts <= 100_000.0
+    and 0.1 <= @max_flow_m3h <= 1000.0
+    and 1.0 <= @max_flow_watts <= 100_000.0
+}
+
 pub fn Pump.check(self) fails OutOfRange {
   input.check(:shutoff_kpa, @shutoff_kpa, 1.0, max_kpa)
   input.check(:shutoff_watts, @shutoff_watts, 1.0, 100_000.0)

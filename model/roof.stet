@@ -18,6 +18,14 @@ pub data Panels {
   height_m: F64,
 }
 
+pub spec fn Panels.is_valid(self) -> Bool {
+  0.0 <= @area_m2 <= 10_000.0
+    and 0.0 <= @efficiency <= 1.0
+    and 0.1 <= @loss_watts_per_m2_kelvin <= 100.0
+    and 0.0 <= @pipes_kpa <= 1000.0
+    and 0.0 <= @height_m <= 100.0
+}
+
 pub fn Panels.check(self) fails OutOfRange {
   input.check(:panels_area_m2, @area_m2, 0.0, 10_000.0)
   input.check(:panels_efficiency, @efficiency, 0.0, 1.0)
