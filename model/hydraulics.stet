@@ -77,16 +77,66 @@ pub data Circuit {
   lift_kpa: F64 = 0.0,
 }
 
+// The pressure that it takes to push this flow through.
+pub spec fn Circuit.kpa_at(self, flow_m3h: F64) -> F64 {
+  share = flow_m3h / 10.0
+  @pipes_kpa * share * share + @filter_kpa * share + @lift_kpa
+}
+
+// The ranges in which the flow's rounding is proved to be small.
+spec fn Circuit.is_bounded(self) -> Bool {
+  0.0 <= @pipes_kpa <= 2001.0 and 0.0 <= @filter_kpa <= 1e15 and 0.0 <= @lift_kpa <= 1000.0
+}
+
+// A thousandth of a pascal.
+const negligible_kpa = 1e-6
+
 // Returns 0 if the pump can't lift the water as high as the circuit goes.
 pub fn Pump.flow_through(self, circuit: Circuit) -> F64 {
+  spec can_lift =
+    @is_valid() and circuit.is_bounded() and @shutoff_kpa - circuit.lift_kpa >= negligible_kpa
+  claim if can_lift {
+    result > 0.0 and (@kpa_at(result) - circuit.kpa_at(result)).abs() <= negligible_kpa
+  } by {
+    root_balances_pressures(self, circuit, result)
+  }
+
   spare_kpa = @shutoff_kpa - circuit.lift_kpa
   if spare_kpa <= 0.0 { return 0.0 }
 
   pump_droop = @shutoff_kpa / (@max_flow_m3h * @max_flow_m3h)
   friction = circuit.pipes_kpa / (rated_flow_m3h * rated_flow_m3h)
+  prove if can_lift { 1e-7 <= pump_droop + friction <= 1e6 }
   positive_root(pump_droop + friction, circuit.filter_kpa / rated_flow_m3h, spare_kpa)
 }
 
 // Solves a x² + b x = c. The usual formula would lose its digits when a clogged filter makes b
 // large.
-fn positive_root(a: F64, b: F64, c: F64) -> F64 { 2.0 * c / (b + (b * b + 4.0 * a * c).sqrt()) }
+fn positive_root(a: F64, b: F64, c: F64) -> F64 {
+  claim if 1e-7 <= a <= 1e6 and 0.0 <= b <= 1e15 and 1e-6 <= c <= 1001.0 {
+    0.0 < result <= 1e6 and (a * result * result + b * result - c).abs() <= 1e-9
+  }
+
+  2.0 * c / (b + (b * b + 4.0 * a * c).sqrt())
+}
+
+proof fn root_balances_pressures(pump: Pump, circuit: Circuit, flow: F64) {
+  spec droop = pump.shutoff_kpa / (pump.max_flow_m3h * pump.max_flow_m3h)
+  spec friction = circuit.pipes_kpa / (10.0 * 10.0)
+  spec squared = (droop + friction) * flow * flow
+  spec linear = circuit.filter_kpa / 10.0 * flow
+
+  require pump.is_valid(), circuit.is_bounded(), 0.0 < flow <= 1e6
+  require (squared + linear - (pump.shutoff_kpa - circuit.lift_kpa)).abs() <= 1e-9
+
+  claim (pump.kpa_at(flow) - circuit.kpa_at(flow)).abs() <= negligible_kpa
+
+  // No term can be more than the pump's pressure, so each loses little when it's regrouped.
+  prove 0.0 <= squared <= 1001.0 and 0.0 <= linear <= 1001.0
+  share = flow / 10.0
+  prove (circuit.filter_kpa * share - linear).abs() <= 1e-9
+  prove (droop * flow * flow + friction * flow * flow - squared).abs() <= 1e-9
+  prove 0.0 <= droop * flow * flow <= 1002.0 and 0.0 <= friction * flow * flow <= 1002.0
+  prove (circuit.pipes_kpa * share * share - friction * flow * flow).abs() <= 1e-9
+  prove (pump.kpa_at(flow) - (pump.shutoff_kpa - droop * flow * flow)).abs() <= 1e-9
+}

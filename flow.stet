@@ -1,0 +1,45 @@
+// What the pump has to be doing, worked out from the design's own descriptions.
+
+part of pool
+
+spec fn Pool.is_right_duty(self, duty: Duty) -> Bool {
+  pump = @design.pump
+  if not @settings.pump_on { return duty.state == :off and duty.watts == 0.0 }
+  if not @water.basin.feeds(@settings.intakes, @water.liters) {
+    return duty.state == :no_suction and identical(duty.watts, pump.shutoff_watts * 0.5)
+  }
+
+  spare_kpa = pump.shutoff_kpa - @route().lift_kpa
+  if @settings.filter_valve == :closed or spare_kpa <= 0.0 {
+    return duty.state == :blocked and identical(duty.watts, pump.shutoff_watts)
+  }
+
+  // This leaves out a pump that all but fails to reach the roof.
+  if spare_kpa < 1e-6 { return true }
+
+  duty.state == :pumping
+    and is_on_curve(pump, duty)
+    and (duty.kpa - @route().kpa_at(duty.flow_m3h)).abs() <= 1e-6
+}
+
+spec fn is_on_curve(pump: Pump, duty: Duty) -> Bool {
+  share = duty.flow_m3h / pump.max_flow_m3h
+  extra_watts = (pump.max_flow_watts - pump.shutoff_watts) * duty.flow_m3h / pump.max_flow_m3h
+  duty.flow_m3h > 0.0
+    and identical(duty.kpa, pump.shutoff_kpa * (1.0 - share * share))
+    and identical(duty.watts, pump.shutoff_watts + extra_watts)
+}
+
+// What the valves put in the water's way. It checks `circuit`, so it mustn't share its helpers.
+spec fn Pool.route(self) -> Circuit {
+  (filter, panels) = (@design.filter, @design.panels)
+  passes_sand = @settings.filter_valve is :filter | :rinse
+  passes_roof = @settings.roof_open and @settings.filter_valve is :filter | :recirculate
+  clogging_kpa =
+    (filter.full_kpa - filter.clean_kpa) * @dust.in_filter_grams / filter.capacity_grams
+  Circuit {
+    pipes_kpa: if passes_roof { @design.pipes_kpa + panels.pipes_kpa } else { @design.pipes_kpa },
+    filter_kpa: if passes_sand { filter.clean_kpa + clogging_kpa } else { 0.0 },
+    lift_kpa: if passes_roof { panels.height_m * 9.81 } else { 0.0 },
+  }
+}
