@@ -1,6 +1,5 @@
 // Runs pools whose numbers are usual, or at either end of what's allowed, through any controls.
 
-import ../model/bill { Tariff }
 import ../model/controls { Controls, Settings }
 import ../model/dust { Dust, Filter }
 import ../model/hydraulics { Pump }

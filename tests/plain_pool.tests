@@ -1,0 +1,230 @@
+// Compares every amount with a plain model, under every position of the valves. The model takes all
+// of a step's rates at its start, and calls nothing in the library, so keep the two apart.
+
+import arrays
+import ../model/controls { FilterValve, Intakes, Settings }
+import ../model/dust { Dust }
+import ../model/weather { Weather }
+import ../pool { Pool, PumpTime, Report, Start }
+import ./farmhouse { design, minute, night, noon, tariff }
+
+// The totals are in liters, and keep their fractions.
+data Plain {
+  start: Int,
+  celsius: F64,
+  in_water_grams: F64,
+  in_filter_grams: F64,
+  rain: F64 = 0.0,
+  tap: F64 = 0.0,
+  evaporated: F64 = 0.0,
+  waste: F64 = 0.0,
+  overflow: Int = 0,
+  joules: F64 = 0.0,
+  roof_joules: F64 = 0.0,
+  pump_time: PumpTime = PumpTime {},
+}
+
+const area = F64(design.basin.surface_m2)
+
+fn whole(liters: F64) -> Int { liters.round().to_int() else panic("a total is finite") }
+
+fn Plain.liters(self) -> Int {
+  @start + whole(@rain) + whole(@tap) - whole(@evaporated) - whole(@waste) - @overflow
+}
+
+// The liters that the pump can take before the level is below every open intake.
+fn Plain.in_reach(self, open: Intakes) -> Int {
+  basin = design.basin
+  if open.floor_drain { return @liters() }
+  if open.wall {
+    return @liters() - basin.wall_intake_mm * basin.surface_m2 + 1
+  }
+
+  if open.skimmer { @liters() - basin.skimmer_mm * basin.surface_m2 + 1 } else { 0 }
+}
+
+fn passes_roof(settings: Settings) -> Bool {
+  settings.roof_open and settings.filter_valve is :filter | :recirculate
+}
+
+// Closes in on the flow at which the pump has no pressure to spare.
+fn Plain.flow_m3h(self, settings: Settings) -> F64 {
+  (pump, filter, panels) = (design.pump, design.filter, design.panels)
+  fullness = @in_filter_grams / filter.capacity_grams
+  sand_kpa = filter.clean_kpa * (1.0 - fullness) + filter.full_kpa * fullness
+  var low = 0.0, high = pump.max_flow_m3h
+  for _ in 0..30 {
+    flow = (low + high) / 2.0
+    (of_rated, of_max) = (flow / 10.0, flow / pump.max_flow_m3h)
+    var needed = design.pipes_kpa * of_rated * of_rated
+    if settings.filter_valve is :filter | :rinse { needed += sand_kpa * of_rated }
+    if passes_roof(settings) {
+      needed += panels.pipes_kpa * of_rated * of_rated + 9.81 * panels.height_m
+    }
+
+    if pump.shutoff_kpa * (1.0 - of_max * of_max) > needed { low = flow } else { high = flow }
+  }
+
+  low
+}
+
+// Runs the pump, and returns the liters that it moves.
+fn Plain.pump(edit self, seconds: Int, settings: Settings) -> F64 {
+  (pump, time) = (design.pump, F64(seconds))
+  if not settings.pump_on { return 0.0 }
+  if @in_reach(settings.intakes) <= 0 {
+    @pump_time.no_suction_seconds += seconds
+    @joules += pump.shutoff_watts / 2.0 * time
+    return 0.0
+  }
+
+  if settings.filter_valve == :closed {
+    @pump_time.blocked_seconds += seconds
+    @joules += pump.shutoff_watts * time
+    return 0.0
+  }
+
+  flow = @flow_m3h(settings)
+  load = flow / pump.max_flow_m3h
+  @pump_time.pumping_seconds += seconds
+  @joules += (pump.shutoff_watts * (1.0 - load) + pump.max_flow_watts * load) * time
+  flow / 3.6 * time
+}
+
+// The heat that those liters bring back from the panels.
+fn Plain.joules_from_roof(self, liters: F64, seconds: F64, weather: Weather) -> F64 {
+  (panels, loss) = (design.panels, design.panels.loss_watts_per_m2_kelvin)
+  hottest = weather.air_celsius + panels.efficiency * weather.sun_watts_per_m2 / loss
+  shortfall = (hottest - @celsius) * (-loss * panels.area_m2 * seconds / (4186.0 * liters)).exp()
+  4186.0 * liters * (hottest - shortfall - @celsius)
+}
+
+fn vapor_pa(celsius: F64) -> F64 { 610.94 * (17.625 * celsius / (celsius + 243.04)).exp() }
+
+// Returns what a square meter gains in all, and what it loses by evaporation, in watts.
+fn Plain.surface_watts(self, weather: Weather) -> (F64, F64) {
+  (air, wind) = (weather.air_celsius, weather.wind_m_per_second)
+  air_pa = vapor_pa(air) * weather.humidity_percent / 100.0
+  evaporation = (0.0506 + 0.0669 * wind) * max(vapor_pa(@celsius) - air_pa, 0.0)
+  sky = (0.605 + 0.0048 * air_pa.sqrt()) * (air + 273.15).powi(4)
+  radiation = 0.95 * 5.67e-8 * (sky - (@celsius + 273.15).powi(4))
+  convection = (3.1 + 4.1 * wind) * (air - @celsius)
+  (0.85 * weather.sun_watts_per_m2 + radiation + convection - evaporation, evaporation)
+}
+
+fn Plain.step(edit self, seconds: Int, weather: Weather, settings: Settings) {
+  (time, liters, valve) = (F64(seconds), F64(@liters()), settings.filter_valve)
+  pumped = @pump(seconds, settings)
+  wasted = if valve is :rinse | :waste and pumped > 0.0 {
+    min(pumped, F64(@in_reach(settings.intakes)))
+  } else {
+    0.0
+  }
+
+  rain = weather.rain_mm_per_hour * area * time / 3600.0
+  tap = if settings.tap_open { design.tap_liters_per_minute * time / 60.0 } else { 0.0 }
+  (gain, evaporation) = @surface_watts(weather)
+
+  @waste += wasted
+  @rain += rain
+  @tap += tap
+  @evaporated += evaporation * area * time / 2.44e6
+  spilled = max(@liters() - design.basin.rim_mm * design.basin.surface_m2, 0)
+  @overflow += spilled
+
+  trapped = if valve == :filter { design.filter.trapped_share * pumped } else { 0.0 }
+  grams_per_liter = @in_water_grams / liters
+  @in_filter_grams += trapped * grams_per_liter
+  if valve == :rinse {
+    @in_filter_grams /= F64(20.0).pow(wasted / design.filter.rinse_liters)
+  }
+
+  @in_water_grams += weather.dust_mg_per_m2_hour * area * time / 3.6e6
+    - (trapped + wasted + F64(spilled)) * grams_per_liter
+
+  from_roof = if passes_roof(settings) and pumped > 0.0 {
+    @joules_from_roof(pumped, time, weather)
+  } else {
+    0.0
+  }
+
+  poured =
+    4186.0 * (rain * (weather.air_celsius - @celsius) + tap * (design.tap_celsius - @celsius))
+  @roof_joules += from_roof
+  @celsius += (gain * area * time + from_roof + poured) / (4186.0 * liters + 200_000.0 * area)
+}
+
+fn Plain.advance(edit self, seconds: Int, weather: Weather, settings: Settings) {
+  length = if settings.pump_on and settings.filter_valve is :rinse | :waste { 1 } else { minute }
+  for _ in 0..seconds / length { @step(length, weather, settings) }
+  if seconds % length > 0 { @step(seconds % length, weather, settings) }
+}
+
+// The tolerances allow for rounding to whole liters, and for the order of a step's parts.
+fn expect_agreement(report: Report, plain: Plain) {
+  expect report.pump_time == plain.pump_time
+  expect F64(report.ledger.rain).is_near(plain.rain, 0.501)
+  expect F64(report.ledger.tap).is_near(plain.tap, 0.501)
+  expect F64(report.ledger.evaporated).is_near(plain.evaporated, 0.55)
+  expect F64(report.ledger.waste).is_near(plain.waste, 1.0)
+  expect (report.ledger.overflow - plain.overflow).abs() <= 1
+  expect (report.cost.kwh * 3.6e6).is_near(plain.joules, 1.0 + plain.joules * 0.001)
+  expect report.celsius.is_near(plain.celsius, 0.001)
+  expect report.roof_heat_kwh.is_near(plain.roof_joules / 3.6e6, 0.001)
+  expect report.dust.in_water_grams.is_near(plain.in_water_grams, 0.02)
+
+  // A rinse can be a liter out, and a liter takes 0.75% of the filter's dust.
+  expect report.dust.in_filter_grams.is_near(plain.in_filter_grams, 0.008 * plain.in_filter_grams)
+}
+
+data Spell { seconds: Int, weather: Weather, settings: Settings }
+
+fn compare(liters: Int, spells: [Spell]) {
+  (celsius, in_water_grams, in_filter_grams) = (27.0, 150.0, 80.0)
+  var pool =
+    Pool.new(design, Start { liters, celsius, dust: Dust { in_water_grams, in_filter_grams } })
+  var plain = Plain { start: liters, celsius, in_water_grams, in_filter_grams }
+  for spell in spells {
+    plain.advance(spell.seconds, spell.weather, spell.settings)
+    report = pool.advance(spell.seconds, spell.weather, tariff, spell.settings.controls())
+    expect_agreement(report, plain)
+
+    // This keeps the rounding of one rinse from being multiplied by the next one's.
+    plain.in_filter_grams = report.dust.in_filter_grams
+  }
+}
+
+type Sky = calima | dark | storm
+
+table weather_under(sky: Sky) -> Weather {
+  :calima => Weather { ..noon, wind_m_per_second: 4.0, dust_mg_per_m2_hour: 140.0 }
+  :dark   => night
+  :storm  => Weather { ..night, wind_m_per_second: 3.0, sun_watts_per_m2: 150.0, rain_mm_per_hour: 13.0 }
+}
+
+test "every setting gives the plain model's amounts" {
+  // These are at the rim, just over and just under the skimmer, and under the wall's intake.
+  liters = each(48_000, 42_243, 42_200, 31_000)
+  weather = weather_under(each(Sky.all))
+  filter_valve = each(FilterValve.all)
+
+  // Each bit is a switch.
+  for switches in 0..64 {
+    [pump_on, skimmer, wall, floor_drain, roof_open, tap_open] =
+      arrays.map([1, 2, 4, 8, 16, 32], bit => (switches & bit) != 0)
+    intakes = Intakes { skimmer, wall, floor_drain }
+    settings = Settings { pump_on, intakes, filter_valve, roof_open, tap_open }
+    compare(liters, [Spell { seconds: 10 * minute + 7, weather, settings }])
+  }
+}
+
+test "one setting after another gives the plain model's amounts" (
+  changes: [(u8, Sky, Settings); 6],
+) {
+  // The level stays between two intakes, where a liter of rounding can't decide on suction.
+  compare(40_000, changes.map(((seconds, sky, settings)) => Spell {
+    seconds,
+    weather: weather_under(sky),
+    settings,
+  }))
+}
