@@ -28,3 +28,7 @@ test "the gain falls by watts_per_kelvin for each degree" {
   warmer = Body { ..square_meter, celsius: 25.001 }.surface_gain(afternoon)
   expect ((gain.watts - warmer.watts) / 0.001).is_near(gain.watts_per_kelvin, 0.01)
 }
+
+test "an empty pool isn't cooled by evaporation" {
+  expect Body { ..square_meter, liters: 0 }.evaporation(afternoon) == Gain {}
+}

@@ -33,6 +33,12 @@ test "a basin that makes no sense is refused" {
     ..,
   }
 
+  expect Water.new(Basin { ..basin, wall_intake_mm: 1000 }, 0) fails OutOfRange {
+    field: :wall_intake_mm,
+    ..,
+  }
+
+  expect Water.new(Basin { ..basin, rim_mm: 0 }, 0) fails OutOfRange { field: :rim_mm, .. }
   expect Water.new(Basin { ..basin, refill_mm: 800 }, 0) fails OutOfRange { field: :refill_mm, .. }
   expect Water.new(basin, each(-1, 10_001)) fails OutOfRange { field: :start_liters, .. }
 }

@@ -222,3 +222,10 @@ test "a valve position that doesn't exist is refused by name" {
   expect pool.advance(hour, noon, tariff, faulty) fails OutOfRange { field: :filter_valve, .. }
   expect pool.report() == before
 }
+
+test "a refusal gives the range that's allowed" {
+  var pool = farmhouse.pool_with(44_800)
+  fog = Weather { ..noon, humidity_percent: 100.5 }
+  expect pool.advance(hour, fog, tariff, idle) fails OutOfRange { low, high, .. }
+    and (low, high) == (0.0, 100.0)
+}

@@ -1,15 +1,19 @@
-// Compares every amount with a plain model, under every position of the valves. The model takes all
-// of a step's rates at its start, and calls nothing in the library, so keep the two apart.
+// Compares every amount with a plain model, under every position of the valves. The model takes a
+// step's rates from its start, and calls nothing in the library, so keep the two apart.
 
 import arrays
 import ../model/controls { FilterValve, Intakes, Settings }
-import ../model/dust { Dust }
+import ../model/dust { Dust, Filter }
+import ../model/hydraulics { Pump }
+import ../model/roof { Panels }
+import ../model/water { Basin }
 import ../model/weather { Weather }
-import ../pool { Pool, PumpTime, Report, Start }
-import ./farmhouse { design, minute, night, noon, tariff }
+import ../pool { Design, Pool, PumpTime, Report, Start }
+import ./farmhouse { minute, night, noon, tariff }
 
 // The totals are in liters, and keep their fractions.
 data Plain {
+  design: Design,
   start: Int,
   celsius: F64,
   in_water_grams: F64,
@@ -24,8 +28,6 @@ data Plain {
   pump_time: PumpTime = PumpTime {},
 }
 
-const area = F64(design.basin.surface_m2)
-
 fn whole(liters: F64) -> Int { liters.round().to_int() else panic("a total is finite") }
 
 fn Plain.liters(self) -> Int {
@@ -34,13 +36,17 @@ fn Plain.liters(self) -> Int {
 
 // The liters that the pump can take before the level is below every open intake.
 fn Plain.in_reach(self, open: Intakes) -> Int {
-  basin = design.basin
-  if open.floor_drain { return @liters() }
+  basin = @design.basin
+  var most = if open.floor_drain { @liters() } else { 0 }
   if open.wall {
-    return @liters() - basin.wall_intake_mm * basin.surface_m2 + 1
+    most = max(most, @liters() - basin.wall_intake_mm * basin.surface_m2 + 1)
   }
 
-  if open.skimmer { @liters() - basin.skimmer_mm * basin.surface_m2 + 1 } else { 0 }
+  if open.skimmer {
+    most = max(most, @liters() - basin.skimmer_mm * basin.surface_m2 + 1)
+  }
+
+  most
 }
 
 fn passes_roof(settings: Settings) -> Bool {
@@ -49,14 +55,14 @@ fn passes_roof(settings: Settings) -> Bool {
 
 // Closes in on the flow at which the pump has no pressure to spare.
 fn Plain.flow_m3h(self, settings: Settings) -> F64 {
-  (pump, filter, panels) = (design.pump, design.filter, design.panels)
+  (pump, filter, panels) = (@design.pump, @design.filter, @design.panels)
   fullness = @in_filter_grams / filter.capacity_grams
   sand_kpa = filter.clean_kpa * (1.0 - fullness) + filter.full_kpa * fullness
   var low = 0.0, high = pump.max_flow_m3h
   for _ in 0..30 {
     flow = (low + high) / 2.0
     (of_rated, of_max) = (flow / 10.0, flow / pump.max_flow_m3h)
-    var needed = design.pipes_kpa * of_rated * of_rated
+    var needed = @design.pipes_kpa * of_rated * of_rated
     if settings.filter_valve is :filter | :rinse { needed += sand_kpa * of_rated }
     if passes_roof(settings) {
       needed += panels.pipes_kpa * of_rated * of_rated + 9.81 * panels.height_m
@@ -70,7 +76,7 @@ fn Plain.flow_m3h(self, settings: Settings) -> F64 {
 
 // Runs the pump, and returns the liters that it moves.
 fn Plain.pump(edit self, seconds: Int, settings: Settings) -> F64 {
-  (pump, time) = (design.pump, F64(seconds))
+  (pump, time) = (@design.pump, F64(seconds))
   if not settings.pump_on { return 0.0 }
   if @in_reach(settings.intakes) <= 0 {
     @pump_time.no_suction_seconds += seconds
@@ -91,12 +97,19 @@ fn Plain.pump(edit self, seconds: Int, settings: Settings) -> F64 {
   flow / 3.6 * time
 }
 
-// The heat that those liters bring back from the panels.
-fn Plain.joules_from_roof(self, liters: F64, seconds: F64, weather: Weather) -> F64 {
-  (panels, loss) = (design.panels, design.panels.loss_watts_per_m2_kelvin)
+// The heat that those liters bring back from the panels, which is less as the pool warms.
+fn Plain.joules_from_roof(
+  self,
+  liters: F64,
+  seconds: F64,
+  weather: Weather,
+  pool_per_kelvin: F64,
+) -> F64 {
+  (panels, loss) = (@design.panels, @design.panels.loss_watts_per_m2_kelvin)
   hottest = weather.air_celsius + panels.efficiency * weather.sun_watts_per_m2 / loss
-  shortfall = (hottest - @celsius) * (-loss * panels.area_m2 * seconds / (4186.0 * liters)).exp()
-  4186.0 * liters * (hottest - shortfall - @celsius)
+  shortfall = (-loss * panels.area_m2 * seconds / (4186.0 * liters)).exp()
+  carried_per_kelvin = 4186.0 * liters * (1.0 - shortfall)
+  (hottest - @celsius) / (1.0 / carried_per_kelvin + 1.0 / pool_per_kelvin)
 }
 
 fn vapor_pa(celsius: F64) -> F64 { 610.94 * (17.625 * celsius / (celsius + 243.04)).exp() }
@@ -106,7 +119,7 @@ fn Plain.surface_watts(self, weather: Weather) -> (F64, F64) {
   (air, wind) = (weather.air_celsius, weather.wind_m_per_second)
   air_pa = vapor_pa(air) * weather.humidity_percent / 100.0
   evaporation = (0.0506 + 0.0669 * wind) * max(vapor_pa(@celsius) - air_pa, 0.0)
-  sky = (0.605 + 0.0048 * air_pa.sqrt()) * (air + 273.15).powi(4)
+  sky = min(0.605 + 0.0048 * air_pa.sqrt(), 1.0) * (air + 273.15).powi(4)
   radiation = 0.95 * 5.67e-8 * (sky - (@celsius + 273.15).powi(4))
   convection = (3.1 + 4.1 * wind) * (air - @celsius)
   (0.85 * weather.sun_watts_per_m2 + radiation + convection - evaporation, evaporation)
@@ -114,6 +127,7 @@ fn Plain.surface_watts(self, weather: Weather) -> (F64, F64) {
 
 fn Plain.step(edit self, seconds: Int, weather: Weather, settings: Settings) {
   (time, liters, valve) = (F64(seconds), F64(@liters()), settings.filter_valve)
+  area = F64(@design.basin.surface_m2)
   pumped = @pump(seconds, settings)
   wasted = if valve is :rinse | :waste and pumped > 0.0 {
     min(pumped, F64(@in_reach(settings.intakes)))
@@ -122,36 +136,37 @@ fn Plain.step(edit self, seconds: Int, weather: Weather, settings: Settings) {
   }
 
   rain = weather.rain_mm_per_hour * area * time / 3600.0
-  tap = if settings.tap_open { design.tap_liters_per_minute * time / 60.0 } else { 0.0 }
+  tap = if settings.tap_open { @design.tap_liters_per_minute * time / 60.0 } else { 0.0 }
   (gain, evaporation) = @surface_watts(weather)
 
   @waste += wasted
   @rain += rain
   @tap += tap
   @evaporated += evaporation * area * time / 2.44e6
-  spilled = max(@liters() - design.basin.rim_mm * design.basin.surface_m2, 0)
+  spilled = max(@liters() - @design.basin.rim_mm * @design.basin.surface_m2, 0)
   @overflow += spilled
 
-  trapped = if valve == :filter { design.filter.trapped_share * pumped } else { 0.0 }
+  trapped = if valve == :filter { @design.filter.trapped_share * pumped } else { 0.0 }
   grams_per_liter = @in_water_grams / liters
   @in_filter_grams += trapped * grams_per_liter
   if valve == :rinse {
-    @in_filter_grams /= F64(20.0).pow(wasted / design.filter.rinse_liters)
+    @in_filter_grams /= F64(20.0).pow(wasted / @design.filter.rinse_liters)
   }
 
   @in_water_grams += weather.dust_mg_per_m2_hour * area * time / 3.6e6
     - (trapped + wasted + F64(spilled)) * grams_per_liter
 
+  joules_per_kelvin = 4186.0 * liters + 200_000.0 * area
   from_roof = if passes_roof(settings) and pumped > 0.0 {
-    @joules_from_roof(pumped, time, weather)
+    @joules_from_roof(pumped, time, weather, joules_per_kelvin)
   } else {
     0.0
   }
 
-  poured =
-    4186.0 * (rain * (weather.air_celsius - @celsius) + tap * (design.tap_celsius - @celsius))
+  poured = 4186.0
+    * (rain * (max(weather.air_celsius, 0.0) - @celsius) + tap * (@design.tap_celsius - @celsius))
   @roof_joules += from_roof
-  @celsius += (gain * area * time + from_roof + poured) / (4186.0 * liters + 200_000.0 * area)
+  @celsius += (gain * area * time + from_roof + poured) / joules_per_kelvin
 }
 
 fn Plain.advance(edit self, seconds: Int, weather: Weather, settings: Settings) {
@@ -179,11 +194,11 @@ fn expect_agreement(report: Report, plain: Plain) {
 
 data Spell { seconds: Int, weather: Weather, settings: Settings }
 
-fn compare(liters: Int, spells: [Spell]) {
+fn compare(design: Design, liters: Int, spells: [Spell]) {
   (celsius, in_water_grams, in_filter_grams) = (27.0, 150.0, 80.0)
   var pool =
     Pool.new(design, Start { liters, celsius, dust: Dust { in_water_grams, in_filter_grams } })
-  var plain = Plain { start: liters, celsius, in_water_grams, in_filter_grams }
+  var plain = Plain { design, start: liters, celsius, in_water_grams, in_filter_grams }
   for spell in spells {
     plain.advance(spell.seconds, spell.weather, spell.settings)
     report = pool.advance(spell.seconds, spell.weather, tariff, spell.settings.controls())
@@ -194,17 +209,59 @@ fn compare(liters: Int, spells: [Spell]) {
   }
 }
 
-type Sky = calima | dark | storm
+// It shares no number with the farmhouse, and its wall intake is above its skimmer.
+const hotel = Design {
+  basin: Basin {
+    surface_m2: 70,
+    rim_mm: 1200,
+    skimmer_mm: 950,
+    wall_intake_mm: 1100,
+    refill_mm: 1120,
+  },
+  pump: Pump {
+    shutoff_kpa: 210.0,
+    shutoff_watts: 1100.0,
+    max_flow_m3h: 17.0,
+    max_flow_watts: 800.0,
+  },
+  pipes_kpa: 85.0,
+  filter: Filter {
+    clean_kpa: 22.0,
+    full_kpa: 130.0,
+    capacity_grams: 450.0,
+    trapped_share: 0.55,
+    rinse_liters: 700.0,
+  },
+  panels: Panels {
+    area_m2: 45.0,
+    efficiency: 0.65,
+    loss_watts_per_m2_kelvin: 7.0,
+    pipes_kpa: 48.0,
+    height_m: 9.0,
+  },
+  tap_liters_per_minute: 37.01,
+  tap_celsius: 12.0,
+}
 
+type Sky = calima | dark | storm | sleet | steam
+
+// The rain and the hotel's tap have odd rates, so that no total falls on half a liter. That may
+// round either way, and so move the loss of suction by a step.
 table weather_under(sky: Sky) -> Weather {
   :calima => Weather { ..noon, wind_m_per_second: 4.0, dust_mg_per_m2_hour: 140.0 }
   :dark   => night
-  :storm  => Weather { ..night, wind_m_per_second: 3.0, sun_watts_per_m2: 150.0, rain_mm_per_hour: 13.0 }
+  :storm  => Weather { ..night, wind_m_per_second: 3.0, rain_mm_per_hour: 13.01 }
+  :sleet  => Weather { ..night, air_celsius: -3.0, rain_mm_per_hour: 9.01 }
+  :steam  => Weather { ..noon, air_celsius: 45.0, humidity_percent: 95.0 }
 }
 
 test "every setting gives the plain model's amounts" {
-  // These are at the rim, just over and just under the skimmer, and under the wall's intake.
-  liters = each(48_000, 42_243, 42_200, 31_000)
+  // These are at the rim, just over and just under the skimmer, and under it and the wall's intake.
+  (design, levels) = each(
+    (farmhouse.design, [48_000, 42_243, 42_200, 31_000]),
+    (hotel, [84_000, 66_504, 66_410, 60_000]),
+  )
+  liters = levels[each(0..4)]
   weather = weather_under(each(Sky.all))
   filter_valve = each(FilterValve.all)
 
@@ -214,7 +271,7 @@ test "every setting gives the plain model's amounts" {
       arrays.map([1, 2, 4, 8, 16, 32], bit => (switches & bit) != 0)
     intakes = Intakes { skimmer, wall, floor_drain }
     settings = Settings { pump_on, intakes, filter_valve, roof_open, tap_open }
-    compare(liters, [Spell { seconds: 10 * minute + 7, weather, settings }])
+    compare(design, liters, [Spell { seconds: 10 * minute + 7, weather, settings }])
   }
 }
 
@@ -222,9 +279,21 @@ test "one setting after another gives the plain model's amounts" (
   changes: [(u8, Sky, Settings); 6],
 ) {
   // The level stays between two intakes, where a liter of rounding can't decide on suction.
-  compare(40_000, changes.map(((seconds, sky, settings)) => Spell {
+  compare(farmhouse.design, 40_000, changes.map(((seconds, sky, settings)) => Spell {
     seconds,
     weather: weather_under(sky),
     settings,
   }))
+}
+
+test "the roof's heat agrees with the plain model's over a long, hot run" {
+  settings = Settings {
+    pump_on: true,
+    intakes: Intakes { floor_drain: true },
+    filter_valve: :recirculate,
+    roof_open: true,
+  }
+
+  spell = Spell { seconds: 253, weather: weather_under(:steam), settings }
+  compare(farmhouse.design, 40_000, [spell; 6])
 }

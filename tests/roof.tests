@@ -1,6 +1,7 @@
 import ../model/controls { Controls, FilterValve, Intakes }
 import ../model/dust { Dust }
 import ../model/roof { Panels }
+import ../model/water { Basin }
 import ../model/weather { Weather }
 import ../pool { Design, Pool, Report, Start }
 import ./farmhouse { design, hour, idle, minute, night, noon, pumping, start, tariff }
@@ -73,4 +74,21 @@ test "a trickle brings back no more heat than it can carry" {
   // A panel can't get hotter than 72 °C in this sun.
   most_kwh = report.pump.flow_m3h * 1000.0 / 60.0 * 4186.0 * (72.0 - 25.0) / 3.6e6
   expect 0.99 * most_kwh < report.roof_heat_kwh <= most_kwh
+}
+
+test "a huge roof never makes a tiny pool hotter than its panels" {
+  tub = Design {
+    ..design,
+    basin: Basin { ..design.basin, surface_m2: 1 },
+    panels: Panels { ..design.panels, area_m2: 10_000.0 },
+  }
+
+  // The pump turns this pool over every few seconds, and the panels stop at 72 °C in this sun.
+  var pool = Pool.new(tub, Start { ..start, liters: 10 }), before = start.celsius
+  heating = Controls { ..over_roof(:filter), intakes: Intakes { floor_drain: true } }
+  for _ in 0..5 {
+    celsius = pool.advance(minute, noon, tariff, heating).celsius
+    expect before < celsius < 72.0
+    before = celsius
+  }
 }
