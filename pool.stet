@@ -180,6 +180,7 @@ export fn Pool.advance(
   longest_step = if @settings.pumps_to_waste() { 1 } else { 60 }
   var left = seconds
   while left > 0 {
+    // The rules hold for the steps so far, and the steps that are left will finish the call.
     invariant @settings.controls() == controls and @follows_rules_since(before, tariff)
     invariant @pump_time.total() - before.pump_time.total()
       == if controls.pump_on { seconds - left } else { 0 }

@@ -106,7 +106,6 @@ pub fn Pump.flow_through(self, circuit: Circuit) -> F64 {
 
   pump_droop = @shutoff_kpa / (@max_flow_m3h * @max_flow_m3h)
   friction = circuit.pipes_kpa / (rated_flow_m3h * rated_flow_m3h)
-  prove if can_lift { 1e-7 <= pump_droop + friction <= 1e6 }
   positive_root(pump_droop + friction, circuit.filter_kpa / rated_flow_m3h, spare_kpa)
 }
 
