@@ -9,7 +9,7 @@
 2. The pump moves no water once the level is below every open intake, so it can't drain the pool past them.
 3. The roof panels neither warm nor cool the pool unless water is flowing through them.
 4. I'm told to refill before any intake runs dry, and to rinse when the filter is full.
-5. I pay for electricity only while the pump is on, and for water only while the tap is open, at the tariff of that moment.
+5. I pay for all the electricity that the pump takes and all the water that the tap gives, and for nothing else, at the tariff of that moment.
 6. The flow is the one at which the pump's pressure meets the resistance of the pipes and the filter.
 7. A bad reading or valve position is refused and changes nothing. It doesn't bring down the daemon that holds my relays.
 

@@ -44,16 +44,28 @@ The library allocates nothing, and uses no clock, file or thread. Use a pool fro
 It's a model for comparing timers, and hasn't been calibrated against a real pool. It leaves out chlorine, algae, swimmers, covers and ice, so "clear" only means free of dust.
 
 ## What's proved
-These hold for every call that returns. The claims are in pool.stet, rules.stet and model/.
+These hold for every call that returns. The claims are in pool.stet, its parts beside it, and model/.
 
-- **Water.** Every report's liters are exactly the start, plus rain and tap water, less evaporation, waste and overflow. The level stays between the floor and the rim.
-- **Suction.** A pump that's on is reported as dry exactly when no open intake is under water. It then has no flow, and moves nothing to waste or into the filter. Water only goes to waste when the pump is told to send it there, and every such liter leaves through an open intake that's under water.
-- **Panels.** Unless the pump is on, has suction and finds a flow by way of the roof, the pool's temperature is just what it would be if the panels had no area.
+- **Steps.** A call of `advance` takes steps of a minute, or of a second while the pump is set to rinse or drain, and does nothing else to the pool but set its controls. So what's proved of a step holds all through a call.
+- **Water.** Every report's liters are exactly the start, plus rain and tap water, less evaporation, waste and overflow. The level stays between the floor and the rim. Each step counts all the rain that falls and all that an open tap gives. A pump that's rinsing or draining sends its whole flow to waste, until it loses suction. Fractions of a liter are carried forward, to within a hundredth of a milliliter a step.
+- **Suction.** A pump that's on is reported as dry exactly when no open intake is under water, and then has no flow. Water only goes to waste when the pump is told to send it there, and every such liter leaves through an open intake that's under water. Each second that the pump is on is counted as pumping, dry or blocked, by its state at the start of that step. A call with no time spent pumping moves nothing to waste, and nothing into or out of the filter.
+- **Panels.** If the valves send no water to the roof, a call gives just the report that it would with the roof valve shut and any other panels. If the pump is off, dry or blocked for a whole call, the temperature, dust and liters end just as they would after the same steps with the pump off, the roof valve shut and any other panels. In a call where the flow starts or stops, that holds for each step without it.
+- **Flow.** The reported pressure and power are on the pump's curve at the reported flow. That pressure is within a thousandth of a pascal of what the pipes, the filter and the roof need, as the valves are set. A closed valve, or a roof that's too high, blocks the pump. It takes all of its shutoff power when blocked, and half when dry. This proof leaves out a pump that reaches the roof with under a thousandth of a pascal to spare, and supposes that the filter holds from 0 to 100,000 tonnes of dust.
 - **Warnings.** The refill warning is on exactly when the level is below its mark, and so whenever any intake is dry. The rinse warning is on exactly when the filter holds its capacity or more.
-- **Cost.** No electricity is used while the pump is off, and no tap water while the tap is shut. Each joule and liter that's counted is charged at the price given in that call, and the totals are right to the nearest cent.
-- **Bad readings.** `advance` refuses exactly those times, readings, prices and valve positions that are out of range, including NaN, and then changes nothing.
+- **Cost.** Each step counts the pump's power for the whole of that step, however the valves are set. No electricity is used while the pump is off, and no tap water while the tap is shut. Each joule and liter is charged at the price given in that call, and the totals are right to the nearest cent.
+- **Bad readings.** `advance` refuses exactly those times, readings, prices and valve positions that are out of range, including NaN, and then changes nothing. `new` refuses exactly those designs and starts that are out of range.
+
+It's also proved that `new` and `report` never panic, and that `advance` comes to an end, and can only panic at the first two checks below.
+
+## What's checked at run time
+These would abort the process:
+- One step moves over a billion liters or joules. The ranges of the inputs should rule that out, which is only tested.
+- A total overflows, which takes thousands of simulated years.
+- `pool_Field_label` is given a number that isn't a field, which none from the library is, or an argument of `advance` overlaps the pool's own memory.
 
 ## What's only tested
-How much happens is only tested: the flow and the pump's power, the dust that's trapped or rinsed, the heat, and the liters that fall, evaporate or are pumped. The tests compare those with figures worked out by hand, compare the flow with a search, and run pools at the ends of every range. The refusal of a bad design is only tested too, as are the C programs. test/hosts.sh builds and runs those.
+How much dust falls, is trapped or is rinsed out, how much heat is gained or lost, how much water evaporates, and how clear the water is, are only tested. So are the field and range that a refusal gives, and that the dust never goes below zero.
 
-Three things are checked at run time, and would abort the process: that the field given to `pool_Field_label` is one of its constants, as any from the library is, that one step moves under a billion liters or joules, which the ranges of the inputs should ensure, and that no total overflows, which takes thousands of simulated years.
+tests/plain_pool.tests compares the dust, heat, liters and electricity with a separate plain model, under all 320 settings of the pump and valves, for two pools at four levels in five kinds of weather. That model uses the same textbook formulas, so it catches slips in the code, and not in the physics. Other tests use figures worked out by hand, and run pools at the ends of every range.
+
+The C programs are only tested too. test/hosts.sh builds and runs them. hosts/c/season.txt is the program's own output, so it only shows that something has changed.
