@@ -1,7 +1,6 @@
 // Compares every amount with a plain model, under every position of the valves. The model takes a
 // step's rates from its start, and calls nothing in the library, so keep the two apart.
 
-import arrays
 import ../model/controls { FilterValve, Intakes, Settings }
 import ../model/dust { Dust, Filter }
 import ../model/hydraulics { Pump }
@@ -267,10 +266,9 @@ test "every setting gives the plain model's amounts" {
 
   // Each bit is a switch.
   for switches in 0..64 {
-    [pump_on, skimmer, wall, floor_drain, roof_open, tap_open] =
-      arrays.map([1, 2, 4, 8, 16, 32], bit => (switches & bit) != 0)
-    intakes = Intakes { skimmer, wall, floor_drain }
-    settings = Settings { pump_on, intakes, filter_valve, roof_open, tap_open }
+    on = [1, 2, 4, 8, 16, 32].map(bit => (switches & bit) != 0)
+    intakes = Intakes { skimmer: on[0], wall: on[1], floor_drain: on[2] }
+    settings = Settings { pump_on: on[3], intakes, filter_valve, roof_open: on[4], tap_open: on[5] }
     compare(design, liters, [Spell { seconds: 10 * minute + 7, weather, settings }])
   }
 }
