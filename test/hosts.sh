@@ -23,3 +23,16 @@ for timer in '' 3- 3-25 24-2 -1-4 3-4, 3-4x; do
   dist/season "$timer" 2>/dev/null || status=$?
   test "$status" = 2
 done
+
+# Tries a timer on the owner's own pool, which is farmhouse.h as that sed script leaves it.
+season_with() {
+  mkdir -p dist/own
+  cp hosts/c/season.c dist/own
+  sed "$1" hosts/c/farmhouse.h >dist/own/farmhouse.h
+  cc -O2 -iquote dist/c dist/own/season.c dist/c/libpool.a -lm -o dist/own/season
+  dist/own/season "$2"
+}
+
+# A pool that's 20 cm shallower needs the farmhouse's 7 rinses, and within 5% of its 37,365 liters.
+season_with 's/1500/1300/; s/1320/1120/; s/1350/1150/; s/1400/1200/' 10-18 |
+  awk 'NR == 3 { is_right = $7 == 7 && $8 > 35500 && $8 < 39200 } END { exit !is_right }'
