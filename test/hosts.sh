@@ -24,6 +24,9 @@ for timer in '' 3- 3-25 24-2 -1-4 3-4, 3-4x; do
   test "$status" = 2
 done
 
+compile season_tests
+dist/season_tests >/dev/null
+
 # Tries a timer on the owner's own pool, which is farmhouse.h as that sed script leaves it.
 season_with() {
   mkdir -p dist/own

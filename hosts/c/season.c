@@ -148,4 +148,5 @@ int main(int argc, char **argv) {
   printf("%-12s %6s %6s %7s %6s %7s %7s %7s %7s\n", "pump hours", "clear", "warm", "mean C", "kWh", "EUR", "rinses",
          "tap L", "EUR");
   for (int i = 0; i < count; i++) try_timer(names[i], read_timer(names[i]));
+  return 0;
 }
