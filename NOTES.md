@@ -25,3 +25,4 @@
 - Rain arrives at the air's temperature. Dew is ignored, and the water stays from 0 to 100 °C.
 - One call covers from 0 seconds to 366 days. Other numbers have generous physical ranges, and one outside its range is refused rather than corrected, even a humidity of 100.5%.
 - Electricity may have a negative price, and water may not. Half a cent rounds up. Standing charges and taxes aren't added.
+- `season` opens the tap at the refill warning, and fills a third of the way from that mark to the rim. It never opens it unless a minute's water fits, and puts off a rinse while it's filling.

@@ -11,7 +11,7 @@
 
 #include "farmhouse.h"
 
-enum { SEASON_DAYS = 153, RINSE_MINUTES = 3, TOP_UP_MM = 1400, SWIM_HOUR = 17, WARM_CELSIUS = 26 };
+enum { SEASON_DAYS = 153, RINSE_MINUTES = 3, SWIM_HOUR = 17, WARM_CELSIUS = 26 };
 
 // ---- The summer. Replace these two functions with your own records. ----
 
@@ -59,10 +59,18 @@ static bool is_roof_worth_it(const pool_Weather *weather, double pool_celsius) {
   return pool_celsius < 30 && watts_per_m2 > 100;
 }
 
+// A refill begins at the warning, and goes a third of the way to the rim, which leaves room for rain.
+static bool should_fill(bool was_filling, const pool_Report *last) {
+  pool_Basin basin = farmhouse.basin;
+  int64_t top_up_mm = basin.refill_mm + (basin.rim_mm - basin.refill_mm) / 3;
+  bool has_room_for_a_minute = last->liters + farmhouse.tap_liters_per_minute <= basin.rim_mm * basin.surface_m2;
+  return has_room_for_a_minute && (last->warnings.refill || (was_filling && last->level_mm < top_up_mm));
+}
+
 // Chooses the controls for the next minute.
 static pool_Controls decide(Daemon *daemon, int hour, const pool_Weather *weather, const pool_Report *last) {
   bool is_due = daemon->timer.is_on[hour];
-  daemon->is_filling = last->warnings.refill || (daemon->is_filling && last->level_mm < TOP_UP_MM);
+  daemon->is_filling = should_fill(daemon->is_filling, last);
   if (is_due && last->warnings.rinse_filter && !daemon->is_filling && daemon->rinse_minutes_left == 0) {
     daemon->rinse_minutes_left = RINSE_MINUTES;
     daemon->rinses++;
