@@ -39,3 +39,12 @@ season_with() {
 # A pool that's 20 cm shallower needs the farmhouse's 7 rinses, and within 5% of its 37,365 liters.
 season_with 's/1500/1300/; s/1320/1120/; s/1350/1150/; s/1400/1200/' 10-18 |
   awk 'NR == 3 { is_right = $7 == 7 && $8 > 35500 && $8 < 39200 } END { exit !is_right }'
+
+# A season in which the pump couldn't work says so. With no tap, it's dry for all 153 days of 8 hours.
+season_with 's/1400/1000/; s/per_minute = 15/per_minute = 0/' 10-18 |
+  grep -qx '  The pump ran dry for 73440 minutes, and was blocked for 0\.'
+
+# It can't lift water 17 m, so it's blocked whenever the roof is opened, which is most of that time.
+season_with 's/height_m = 4/height_m = 17/' 10-18 |
+  awk '/^  The pump ran dry for 0 minutes, and was blocked for / { is_right = $NF + 0 > 36720 && $NF + 0 <= 73440 }
+       END { exit !is_right }'
