@@ -15,7 +15,7 @@ Each argument is a timer, which is run minute by minute through a made-up summer
     0-8             143     40    23.7    852   76.70       7   26550   47.79
     4-8,14-18       142     86    25.9    823   91.08       7   32850   59.13
 
-Put your own pool in hosts/c/farmhouse.h, and your own weather and prices in hosts/c/season.c.
+Put your own pool in hosts/c/farmhouse.h, and your own weather and prices in hosts/c/season.c. If your pump runs dry or is blocked, a line under that timer says for how long.
 
 ## Call it
 Save this as hosts/c/mine.c, and compile it as season.c is. dist/c/pool.h describes the fields.

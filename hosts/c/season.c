@@ -95,6 +95,13 @@ static _Noreturn void refused(pool_OutOfRange why) {
   exit(1);
 }
 
+// Without this, the owner would blame the timer for what the pool's equipment did.
+static void print_pump_trouble(pool_PumpTime time) {
+  if (time.no_suction_seconds == 0 && time.blocked_seconds == 0) return;
+  printf("  The pump ran dry for %.0f minutes, and was blocked for %.0f.\n", ceil(time.no_suction_seconds / 60.0),
+         ceil(time.blocked_seconds / 60.0));
+}
+
 static void try_timer(const char *name, Timer timer) {
   pool_PoolOrOutOfRange made = pool_Pool_new(&farmhouse, &first_of_may);
   if (made.kind == pool_PoolOrOutOfRange_failed) refused(made.failed);
@@ -123,6 +130,7 @@ static void try_timer(const char *name, Timer timer) {
   printf("%-12s %6d %6d %7.1f %6.0f %7.2f %7d %7lld %7.2f\n", name, clear_days, warm_days,
          celsius_total / SEASON_DAYS, report.cost.kwh, report.cost.electricity / 100.0, daemon.rinses,
          (long long)report.ledger.tap, report.cost.water / 100.0);
+  print_pump_trouble(report.pump_time);
   pool_drop_Pool(&made.ok);
 }
 
