@@ -146,7 +146,7 @@ export fn Pool.advance(
   // It comes back to the daemon, unless a step moves an absurd amount or a total overflows.
   claim terminates
   claim never allocates
-  claim never panics except [Meter.count, totals.add]
+  claim never panics except [meter.moved_too_much, totals.add]
 
   // A call is refused only for a number that's out of range, and then it changes nothing.
   claim succeeds

@@ -12,3 +12,9 @@ test "a trickle adds up" {
   for _ in 0..3000 { counted += meter.count(0.001) }
   expect counted == 3
 }
+
+test "a half that was rounded up is paid back, however little comes next" {
+  var meter = Meter.new()
+  expect meter.count(0.5) == 1
+  expect meter.count(1e-300) == 0
+}
