@@ -10,22 +10,28 @@ spec fn Pool.is_right_duty(self, duty: Duty) -> Bool {
   }
 
   spare_kpa = pump.shutoff_kpa - @route().lift_kpa
-  if @settings.filter_valve == :closed or spare_kpa <= 0.0 {
-    return duty.state == :blocked and identical(duty.watts, pump.shutoff_watts)
+  if @settings.filter_valve == :closed or spare_kpa <= 0.0 { return is_blocked(pump, duty) }
+
+  // The bound on rounding needs one on dust, and a pump that doesn't all but fail to reach the
+  // roof. Beyond those, it's still somewhere on its curve.
+  if not (spare_kpa >= 1e-6 and 0.0 <= @dust.in_filter_grams <= 1e11) {
+    return is_blocked(pump, duty) or is_on_curve(pump, duty)
   }
 
-  // This leaves out a pump that all but fails to reach the roof.
-  if spare_kpa < 1e-6 { return true }
+  is_on_curve(pump, duty) and (duty.kpa - @route().kpa_at(duty.flow_m3h)).abs() <= 1e-6
+}
 
-  duty.state == :pumping
-    and is_on_curve(pump, duty)
-    and (duty.kpa - @route().kpa_at(duty.flow_m3h)).abs() <= 1e-6
+spec fn is_blocked(pump: Pump, duty: Duty) -> Bool {
+  duty.state == :blocked
+    and identical(duty.kpa, pump.shutoff_kpa)
+    and identical(duty.watts, pump.shutoff_watts)
 }
 
 spec fn is_on_curve(pump: Pump, duty: Duty) -> Bool {
   share = duty.flow_m3h / pump.max_flow_m3h
   extra_watts = (pump.max_flow_watts - pump.shutoff_watts) * duty.flow_m3h / pump.max_flow_m3h
-  duty.flow_m3h > 0.0
+  duty.state == :pumping
+    and duty.flow_m3h > 0.0
     and identical(duty.kpa, pump.shutoff_kpa * (1.0 - share * share))
     and identical(duty.watts, pump.shutoff_watts + extra_watts)
 }

@@ -217,11 +217,8 @@ export fn Pool.report(self) -> Report {
     == (@settings.pump_on and not @water.basin.feeds(@settings.intakes, result.liters))
   claim if result.pump.state != :pumping { result.pump.flow_m3h == 0.0 }
 
-  // Otherwise it runs where its curve meets the resistance. The bound on rounding needs one on
-  // dust.
-  claim if @design.is_valid() and 0.0 <= @dust.in_filter_grams <= 1e11 {
-    @is_right_duty(result.pump)
-  }
+  // Otherwise it runs where its curve meets the resistance.
+  claim if @design.is_valid() { @is_right_duty(result.pump) }
 
   // The owner has been told to refill by the time that any intake is dry.
   claim result.warnings.refill == (result.level_mm < @water.basin.refill_mm)
@@ -252,7 +249,7 @@ export fn Pool.report(self) -> Report {
 }
 
 fn Pool.duty(self) -> Duty {
-  claim if @design.is_valid() and 0.0 <= @dust.in_filter_grams <= 1e11 { @is_right_duty(result) }
+  claim if @design.is_valid() { @is_right_duty(result) }
 
   if not @settings.pump_on { return Duty { state: :off } }
   if not @water.has_suction(@settings.intakes) { return @design.pump.running_dry() }

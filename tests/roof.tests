@@ -92,3 +92,13 @@ test "a huge roof never makes a tiny pool hotter than its panels" {
     before = celsius
   }
 }
+
+test "a pump that only just reaches the roof still balances, and is paid for" {
+  spare_kpa = each(1e-7, 1e-10, 1e-12)
+  panels = Panels { ..design.panels, height_m: (160.0 - spare_kpa) / 9.81 }
+  report = run(panels, hour, noon, over_roof(:filter))
+
+  // So slow a flow spends what's spare on the sand, which takes 3 kPa for each m³/h.
+  expect report.pump.state == :pumping and (3.0 * report.pump.flow_m3h).is_near(spare_kpa, 1e-13)
+  expect report.cost.kwh == 0.5
+}
