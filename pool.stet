@@ -114,6 +114,9 @@ export fn Pool.new(design: Design, start: Start) -> Pool fails OutOfRange {
       and identical(result.celsius, start.celsius)
       and identical(result.dust, start.dust)
       and not result.settings.pump_on
+      and result.pump_time.total() == 0
+      and result.roof_joules == 0.0
+      and result.bill.joules == 0
       and result.bill.priced_joules == 0
       and result.bill.priced_liters == 0
   }
