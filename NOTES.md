@@ -3,6 +3,9 @@
 ## Open questions
 - **Does one dry intake stop the pump when another open one is still under water?** The spec only speaks of the "only open intake". Here it doesn't: the pump has suction while any open intake is covered. A real skimmer without a float valve may let air in sooner.
 - **What is "rinsing"?** It's taken to be the backwash that cleans the filter. The short settling run that a six-way valve labels "rinse" should be given as `waste`. So the filter valve has five positions, numbered 0 to 4, and any other number is refused.
+- **How early should the refill warning come?** The mark only has to be 1 mm above the intakes, and a call doesn't stop when the warning comes on. So one long rinse, or a short one in a small pool, can go from no warning to a dry pump. The library could instead demand a margin, or end the call early.
+- **Should a sensor's small errors be corrected?** A humidity of 100.5%, or sunshine of -2 W/m² at night, refuses the whole call. Unless the daemon corrects it and calls again, that time and its electricity are never counted. The library could instead accept a small band beyond each range.
+- **Does the daemon run all the time?** It's taken to. One that's started for each reading would need the pool saved whole, since a report has no fractions of a liter, and a minute's evaporation rounds to nothing.
 
 ## Rules that must always hold
 1. No liter appears or vanishes. What's in the pool is what it started with, plus rain and tap water, less evaporation, overflow and what the pump sent to waste.

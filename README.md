@@ -39,7 +39,7 @@ int main(void) {
 }
 ```
 
-The library allocates nothing, and uses no clock, file or thread. Use a pool from one thread at a time. To carry on after a restart, or to try a timer from today, make a new pool from a report's `liters`, `celsius` and `dust`. Its totals then begin at zero.
+The library allocates nothing, and uses no clock, file or thread. Use a pool from one thread at a time. To carry on after a restart, or to try a timer from today, make a new pool from a report's `liters`, `celsius` and `dust`. Its totals then begin at zero, and fractions of a liter are dropped. So keep one pool between calls: if it's made anew every minute, the farmhouse's level never falls. `new` refuses over 1,000 tonnes of dust, even from a report.
 
 It's a model for comparing timers, and hasn't been calibrated against a real pool. It leaves out chlorine, algae, swimmers, covers and ice, so "clear" only means free of dust.
 
@@ -51,7 +51,7 @@ These hold for every call that returns. The claims are in pool.stet, its parts b
 - **Suction.** A pump that's on is reported as dry exactly when no open intake is under water, and then has no flow. Water only goes to waste when the pump is told to send it there, and every such liter leaves through an open intake that's under water. Each second that the pump is on is counted as pumping, dry or blocked, by its state at the start of that step. A call with no time spent pumping moves nothing to waste, and nothing into or out of the filter.
 - **Panels.** If the valves send no water to the roof, a call gives just the report that it would with the roof valve shut and any other panels. If the pump is off, dry or blocked for a whole call, the temperature, dust and liters end just as they would after the same steps with the pump off, the roof valve shut and any other panels. In a call where the flow starts or stops, that holds for each step without it.
 - **Flow.** While the pump has suction, its pressure and power are on its curve at the reported flow. It takes all of its shutoff power when blocked, and half when dry. A closed valve, or a roof that's too high, blocks it. Otherwise its pressure is within a thousandth of a pascal of what the pipes, the filter and the roof need, as the valves are set. That last part leaves out a pump that reaches the roof with under a thousandth of a pascal to spare, and supposes that the filter holds from 0 to 100,000 tonnes of dust.
-- **Warnings.** The refill warning is on exactly when the level is below its mark, and so whenever any intake is dry. The rinse warning is on exactly when the filter holds its capacity or more.
+- **Warnings.** The refill warning is on exactly when the level is below its mark, and so whenever any intake is dry. One call can bring both the warning and the loss of suction. The rinse warning is on exactly when the filter holds its capacity or more.
 - **Cost.** Each step counts the pump's power for the whole of that step, however the valves are set. No electricity is used while the pump is off, and no tap water while the tap is shut. Each joule and liter is charged at the price given in that call, and the totals are right to the nearest cent.
 - **Bad readings.** `advance` refuses exactly those times, readings, prices and valve positions that are out of range, including NaN, and then changes nothing. `new` refuses exactly those designs and starts that are out of range.
 
@@ -68,4 +68,4 @@ How much dust falls, is trapped or is rinsed out, how much heat is gained or los
 
 tests/plain_pool.tests compares the dust, heat, liters and electricity with a separate plain model, under all 320 settings of the pump and valves, for two pools at four levels in five kinds of weather. That model uses the same textbook formulas, so it catches slips in the code, and not in the physics. Other tests use figures worked out by hand, and run pools at the ends of every range.
 
-The C programs are only tested too. test/hosts.sh builds and runs them. hosts/c/season.txt is the program's own output, so it only shows that something has changed.
+The C programs are only tested too. test/hosts.sh builds and runs them, and needs farmhouse.h as it's committed. It also runs the season on 42 other pools, in which no tap water may overflow, no full filter may wait two days, and no pump may run dry. hosts/c/season.txt is the program's own output, so it only shows that something has changed.
