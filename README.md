@@ -50,7 +50,7 @@ These hold for every call that returns. The claims are in pool.stet, its parts b
 - **Water.** Every report's liters are exactly the start, plus rain and tap water, less evaporation, waste and overflow. The level stays between the floor and the rim. Each step counts all the rain that falls and all that an open tap gives. A pump that's rinsing or draining sends its whole flow to waste, until it loses suction. Fractions of a liter are carried forward, to within a hundredth of a milliliter a step.
 - **Suction.** A pump that's on is reported as dry exactly when no open intake is under water, and then has no flow. Water only goes to waste when the pump is told to send it there, and every such liter leaves through an open intake that's under water. Each second that the pump is on is counted as pumping, dry or blocked, by its state at the start of that step. A call with no time spent pumping moves nothing to waste, and nothing into or out of the filter.
 - **Panels.** If the valves send no water to the roof, a call gives just the report that it would with the roof valve shut and any other panels. If the pump is off, dry or blocked for a whole call, the temperature, dust and liters end just as they would after the same steps with the pump off, the roof valve shut and any other panels. In a call where the flow starts or stops, that holds for each step without it.
-- **Flow.** While the pump has suction, its pressure and power are on its curve at the reported flow. It takes all of its shutoff power when blocked, and half when dry. A closed valve, or a roof that's too high, blocks it. Otherwise its pressure is within a thousandth of a pascal of what the pipes, the filter and the roof need, as the valves are set. That last part leaves out a pump that reaches the roof with under a thousandth of a pascal to spare, and supposes that the filter holds from 0 to 100,000 tonnes of dust.
+- **Flow.** While the pump is on and has suction, its pressure and power are on its curve at the reported flow. It takes all of its shutoff power when blocked, and half when dry. A closed valve, or a roof that's too high, blocks it. Otherwise its pressure is within a thousandth of a pascal of what the pipes, the filter and the roof need, as the valves are set. That last part leaves out a pump that reaches the roof with under a thousandth of a pascal to spare, and supposes that the filter holds from 0 to 100,000 tonnes of dust.
 - **Warnings.** The refill warning is on exactly when the level is below its mark, and so whenever any intake is dry. One call can bring both the warning and the loss of suction. The rinse warning is on exactly when the filter holds its capacity or more.
 - **Cost.** Each step counts the pump's power for the whole of that step, however the valves are set. No electricity is used while the pump is off, and no tap water while the tap is shut. Each joule and liter is charged at the price given in that call, and the totals are right to the nearest cent.
 - **Bad readings.** `advance` refuses exactly those times, readings, prices and valve positions that are out of range, including NaN, and then changes nothing. `new` refuses exactly those designs and starts that are out of range.
