@@ -2,11 +2,12 @@
 #include <stdio.h>
 #include <stdlib.h>
 
-#include "pool.h"
-
-// These take the place of farmhouse.h, so that the pool can change.
-#define FARMHOUSE_H
-enum { MINUTE = 60, HOUR = 60 * MINUTE, DAY = 24 * HOUR };
+// farmhouse.h's constants get other names, and variables take their place, so that the pool can change.
+#define farmhouse committed_farmhouse
+#define first_of_may committed_first_of_may
+#include "farmhouse.h"
+#undef farmhouse
+#undef first_of_may
 static pool_Design farmhouse;
 static pool_Start first_of_may;
 
@@ -39,6 +40,26 @@ static pool_ReportOrOutOfRange watched_advance(pool_Pool *pool, int64_t seconds,
 #include "season.c"
 #undef main
 
+static void watch_season(const char *timer) {
+  seconds_unrinsed = 0;
+  try_timer(timer, read_timer(timer));
+}
+
+static void use_farmhouse_with(int64_t surface_m2, int64_t refill_mm) {
+  farmhouse = committed_farmhouse;
+  farmhouse.basin.surface_m2 = surface_m2;
+  farmhouse.basin.refill_mm = refill_mm;
+  first_of_may = committed_first_of_may;
+  first_of_may.liters = 1400 * surface_m2;
+}
+
+static void test_farmhouse_with(int64_t surface_m2, int64_t refill_mm) {
+  use_farmhouse_with(surface_m2, refill_mm);
+  watch_season("10-18");
+  watch_season("0-24");
+  watch_season("0-8");
+}
+
 static int64_t draw(int64_t low, int64_t high) { return low + lrand48() % (high - low + 1); }
 
 // The tap can keep up with the sun, and there's enough water between the mark and the skimmer for a rinse.
@@ -57,13 +78,20 @@ static void draw_pool(int64_t mm_above_mark) {
   first_of_may = (pool_Start){.liters = draw(refill_mm, rim_mm) * surface_m2, .celsius = 18};
 }
 
-int main(void) {
+static void test_drawn_pools(void) {
   const char *timers[] = {"0-24", "10-18", "22-6"};
   const int64_t mm_above_mark[] = {0, 1, 2, 20, 60, 150, 300};
   srand48(1);
   for (int i = 0; i < 42; i++) {
     draw_pool(mm_above_mark[i % 7]);
-    seconds_unrinsed = 0;
-    try_timer(timers[i % 3], read_timer(timers[i % 3]));
+    watch_season(timers[i % 3]);
   }
+}
+
+int main(void) {
+  test_drawn_pools();
+  test_farmhouse_with(12, 1350);
+  test_farmhouse_with(6, 1350);
+  test_farmhouse_with(32, 1330);
+  test_farmhouse_with(32, 1321);
 }
