@@ -25,7 +25,7 @@ for timer in '' 3- 3-25 24-2 -1-4 3-4, 3-4x; do
 done
 
 compile season_tests
-dist/season_tests >/dev/null
+dist/season_tests
 
 # Tries a timer on the owner's own pool, which is farmhouse.h as that sed script leaves it.
 season_with() {

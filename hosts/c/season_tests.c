@@ -1,6 +1,7 @@
-// Runs season.c on many pools that an owner might put in farmhouse.h, and watches every minute.
+// Runs season.c on many pools that an owner might put in farmhouse.h, and watches every call.
 #include <stdio.h>
 #include <stdlib.h>
+#include <unistd.h>
 
 // farmhouse.h's constants get other names, and variables take their place, so that the pool can change.
 #define farmhouse committed_farmhouse
@@ -11,7 +12,17 @@
 static pool_Design farmhouse;
 static pool_Start first_of_may;
 
-static int64_t seconds_unrinsed;
+// No pump here moves 4 liters in a second, so this much above the skimmer is enough to rinse for one.
+enum { ENOUGH_LITERS = 8 };
+
+// What has been seen of the season so far.
+static struct Seen {
+  int64_t seconds, seconds_unrinsed;
+  // These are of the rinse that's under way.
+  int64_t rinse_seconds, rinse_liters;
+  int rinses;
+  bool awaits_refill;
+} seen;
 
 static void expect(bool is_true, const char *harm) {
   if (is_true) return;
@@ -21,17 +32,46 @@ static void expect(bool is_true, const char *harm) {
   exit(1);
 }
 
+static bool is_enough_to_rinse(int64_t liters) {
+  return liters >= farmhouse.basin.skimmer_mm * farmhouse.basin.surface_m2 + ENOUGH_LITERS;
+}
+
+static bool can_ever_rinse(void) { return is_enough_to_rinse(farmhouse.basin.rim_mm * farmhouse.basin.surface_m2); }
+
+static void watch_rinse(int64_t seconds, bool is_rinsing, const pool_Report *before, const pool_Report *now) {
+  if (is_rinsing) {
+    expect(!seen.awaits_refill, "a rinse that ended early was run again with no more water");
+    int64_t wasted = now->ledger.waste - before->ledger.waste;
+    seen.rinses += seen.rinse_liters == 0 && wasted > 0;
+    seen.rinse_liters += wasted;
+    seen.rinse_seconds += seconds;
+    expect(seen.rinse_seconds <= 3 * MINUTE, "a rinse lasted over three minutes");
+  } else if (seen.rinse_seconds > 0) {
+    expect(!is_enough_to_rinse(before->liters), "a rinse ended early with water to spare");
+    seen.awaits_refill = true;
+  }
+
+  if (!is_rinsing || seen.rinse_seconds == 3 * MINUTE) seen.rinse_seconds = seen.rinse_liters = 0;
+  if (now->liters > before->liters) seen.awaits_refill = false;
+}
+
 static pool_ReportOrOutOfRange watched_advance(pool_Pool *pool, int64_t seconds, const pool_Weather *weather,
                                                const pool_Tariff *tariff, const pool_Controls *controls) {
-  pool_Ledger before = pool_Pool_report(pool).ledger;
+  pool_Report before = pool_Pool_report(pool);
   pool_ReportOrOutOfRange result = pool_Pool_advance(pool, seconds, weather, tariff, controls);
-  expect(result.kind == pool_ReportOrOutOfRange_ok, "a minute was refused");
+  expect(result.kind == pool_ReportOrOutOfRange_ok, "a call was refused");
 
   pool_Report now = result.ok;
-  seconds_unrinsed = now.warnings.rinse_filter ? seconds_unrinsed + seconds : 0;
-  expect(now.ledger.overflow - before.overflow <= now.ledger.rain - before.rain, "tap water went over the rim");
-  expect(seconds_unrinsed < 2 * DAY, "a full filter wasn't rinsed for two days");
+  seen.seconds += seconds;
+  seen.seconds_unrinsed = now.warnings.rinse_filter ? seen.seconds_unrinsed + seconds : 0;
+  expect(now.ledger.overflow - before.ledger.overflow <= now.ledger.rain - before.ledger.rain,
+         "tap water went over the rim");
+  expect(seen.seconds_unrinsed < 2 * DAY || !can_ever_rinse(), "a full filter wasn't rinsed for two days");
   expect(now.pump_time.no_suction_seconds == 0, "the pump ran dry");
+  expect(now.level_mm >= farmhouse.basin.skimmer_mm, "the skimmer was uncovered");
+  if (seconds > 0) {
+    watch_rinse(seconds, controls->pump_on && controls->filter_valve == pool_FilterValve_rinse, &before, &now);
+  }
   return result;
 }
 
@@ -41,8 +81,18 @@ static pool_ReportOrOutOfRange watched_advance(pool_Pool *pool, int64_t seconds,
 #undef main
 
 static void watch_season(const char *timer) {
-  seconds_unrinsed = 0;
+  FILE *row = tmpfile();
+  expect(row && dup2(fileno(row), STDOUT_FILENO) >= 0, "the row couldn't be captured");
+  seen = (struct Seen){0};
   try_timer(timer, read_timer(timer));
+  fflush(stdout);
+  rewind(row);
+
+  int rinses;
+  expect(fscanf(row, "%*s %*d %*d %*f %*f %*f %d", &rinses) == 1 && rinses == seen.rinses,
+         "the row doesn't count once each rinse that sent water to waste");
+  expect(seen.seconds == SEASON_DAYS * DAY, "time was lost or run twice");
+  fclose(row);
 }
 
 static void use_farmhouse_with(int64_t surface_m2, int64_t refill_mm) {
@@ -55,9 +105,11 @@ static void use_farmhouse_with(int64_t surface_m2, int64_t refill_mm) {
 
 static void test_farmhouse_with(int64_t surface_m2, int64_t refill_mm) {
   use_farmhouse_with(surface_m2, refill_mm);
-  watch_season("10-18");
-  watch_season("0-24");
-  watch_season("0-8");
+  const char *timers[] = {"10-18", "0-24", "0-8"};
+  for (int i = 0; i < 3; i++) {
+    watch_season(timers[i]);
+    expect(seen.rinses > 0, "the filter was never rinsed");
+  }
 }
 
 static int64_t draw(int64_t low, int64_t high) { return low + lrand48() % (high - low + 1); }
@@ -81,15 +133,39 @@ static void draw_pool(int64_t mm_above_mark) {
 static void test_drawn_pools(void) {
   const char *timers[] = {"0-24", "10-18", "22-6"};
   const int64_t mm_above_mark[] = {0, 1, 2, 20, 60, 150, 300};
-  srand48(1);
   for (int i = 0; i < 42; i++) {
     draw_pool(mm_above_mark[i % 7]);
     watch_season(timers[i % 3]);
   }
 }
 
+// At its mark, this has from 1 to 300 liters above the skimmer, where a whole rinse takes about 500. The smallest
+// can't spare a second even at the rim, and the slowest taps give less than a liter in a minute.
+static void draw_tight_pool(int64_t surface_m2, int64_t mm_below_mark, int64_t mm_above_mark) {
+  draw_pool(mm_above_mark);
+  pool_Basin *basin = &farmhouse.basin;
+  basin->surface_m2 = surface_m2;
+  basin->skimmer_mm = basin->refill_mm - mm_below_mark;
+  farmhouse.filter.capacity_grams = surface_m2 * draw(3, 12);
+  farmhouse.tap_liters_per_minute = surface_m2 * draw(10, 100) / 100.0;
+  first_of_may.liters = draw(basin->refill_mm, basin->rim_mm) * surface_m2;
+  first_of_may.dust.in_filter_grams = farmhouse.filter.capacity_grams * draw(0, 3);
+}
+
+static void test_drawn_tight_pools(void) {
+  const char *timers[] = {"0-24", "10-18", "22-6"};
+  const int64_t surfaces_m2[] = {12, 1, 2, 6, 32, 100}, mm_above_mark[] = {150, 0, 2, 20};
+  for (int i = 0; i < 48; i++) {
+    int64_t surface_m2 = surfaces_m2[i % 6];
+    draw_tight_pool(surface_m2, i < 24 ? draw(1, 300 / surface_m2) : 1, mm_above_mark[i / 6 % 4]);
+    watch_season(timers[draw(0, 2)]);
+  }
+}
+
 int main(void) {
+  srand48(1);
   test_drawn_pools();
+  test_drawn_tight_pools();
   test_farmhouse_with(12, 1350);
   test_farmhouse_with(6, 1350);
   test_farmhouse_with(32, 1330);
