@@ -12,6 +12,7 @@ None.
 6. The flow is the one at which the pump's pressure meets the resistance of the pipes and the filter.
 7. A bad reading or valve position is refused and changes nothing. It doesn't bring down the daemon that holds my relays.
 8. A reading within a sensor's small error gives exactly the report that 0 W/m² or 100% would.
+9. No rinse that `season` runs leaves the pump dry, in a pool whose tap can keep it at its refill mark.
 
 ## Other rules
 - The pump has suction while any open intake is covered, even if another open one is dry.
@@ -31,3 +32,5 @@ None.
 - A sensor's small error is sunshine from -30 up to 0 W/m², which counts as 0, or humidity from 100 up to 105%, which counts as 100. Anything beyond those, or NaN, is refused with the range that's accepted: -30 to 2500, or 0 to 105.
 - Electricity may have a negative price, and water may not. Half a cent rounds up. Standing charges and taxes aren't added.
 - `season` opens the tap at the refill warning, and fills a third of the way from that mark to the rim. It never opens it unless a minute's water fits, and puts off a rinse while it's filling.
+- `season` begins a rinse only in the timer's hours. It lasts three minutes where there's water enough, and otherwise ends, to the second, before the skimmer is uncovered. That begins a refill even with no warning, and a filter that's still full is rinsed again after it. Each rinse that sends water to waste counts once.
+- A rinse leaves about 3 liters above the skimmer. If the tap gives under 1 mm an hour, it also leaves 12 hours of what the tap lacks of that, so up to 12 mm. A pool that can't spare a second's flow beyond this, even when it's full, is never rinsed.

@@ -15,7 +15,7 @@ Each argument is a timer, which is run minute by minute through a made-up summer
     0-8             143     40    23.7    852   76.70       7   26550   47.79
     4-8,14-18       142     86    25.9    823   91.08       7   32850   59.13
 
-Put your own pool in hosts/c/farmhouse.h, and your own weather and prices in hosts/c/season.c. If your pump runs dry or is blocked, a line under that timer says for how long.
+Put your own pool in hosts/c/farmhouse.h, and your own weather and prices in hosts/c/season.c. A rinse lasts three minutes, or ends sooner if it would uncover the skimmer. If your pump runs dry or is blocked, a line under that timer says for how long.
 
 ## Call it
 Save this as hosts/c/mine.c, and compile it as season.c is. dist/c/pool.h describes the fields.
@@ -68,4 +68,4 @@ How much dust falls, is trapped or is rinsed out, how much heat is gained or los
 
 tests/plain_pool.tests compares the dust, heat, liters and electricity with a separate plain model, under all 320 settings of the pump and valves, for two pools at four levels in five kinds of weather. That model uses the same textbook formulas, so it catches slips in the code, and not in the physics. Other tests use figures worked out by hand, and run pools at the ends of every range.
 
-The C programs are only tested too. test/hosts.sh builds and runs them, and needs farmhouse.h as it's committed. It also runs the season on 42 other pools, in which no tap water may overflow, no full filter may wait two days, and no pump may run dry. hosts/c/season.txt is the program's own output, so it only shows that something has changed.
+The C programs are only tested too. test/hosts.sh builds and runs them, and needs farmhouse.h as it's committed. It also runs the season on 94 other pools, of which 52 can't spare a whole rinse at their refill mark. In those, no tap water may overflow, no pump may run dry, no rinse may end early with water to spare, and each has to be counted once. No full filter may wait two days, unless the pool holds under 8 liters above its skimmer. One more pool has a tap that falls behind on hot days. hosts/c/season.txt is the program's own output, so it only shows that something has changed.

@@ -40,9 +40,17 @@ season_with() {
 season_with 's/1500/1300/; s/1320/1120/; s/1350/1150/; s/1400/1200/' 10-18 |
   awk 'NR == 3 { is_right = $7 == 7 && $8 > 35500 && $8 < 39200 } END { exit !is_right }'
 
-# A pool of 12 m2 can't always spare a whole rinse. It's rinsed, and no line about the pump follows its row.
-season_with 's/surface_m2 = 32/surface_m2 = 12/; s/1400 \* 32/1400 * 12/' 10-18 |
+# The row has a rinse, and no line about the pump follows it.
+rinses_without_trouble() {
   awk '{ rinses = $7 } END { exit !(NR == 3 && rinses >= 1) }'
+}
+
+# A pool of 12 m2 can't always spare a whole rinse.
+season_with 's/surface_m2 = 32/surface_m2 = 12/; s/1400 \* 32/1400 * 12/' 10-18 | rinses_without_trouble
+
+# This tap keeps up over a day, but not in its hottest hours, so a rinse has to leave water for those.
+season_with 's/surface_m2 = 32/surface_m2 = 12/; s/1400 \* 32/1350 * 12/; s/1500/1350/
+             s/grams = 200/grams = 50/; s/per_minute = 15/per_minute = 0.09/' 0-24 | rinses_without_trouble
 
 # A season in which the pump couldn't work says so. With no tap, it's dry for all 153 days of 8 hours.
 season_with 's/1400/1000/; s/per_minute = 15/per_minute = 0/' 10-18 |

@@ -4,16 +4,19 @@
 //     season 11-16 4-7,12-15  compares yours, each a list of the hours when the pump is on
 //
 // It plays the daemon's part: each minute it reads the weather and the tariff, sets the valves and
-// the pump from the last report, and tells the library.
+// the pump from the last report, and tells the library. During a rinse, it looks at the level every second.
 #include <math.h>
 #include <stdio.h>
 #include <stdlib.h>
 
 #include "farmhouse.h"
 
-enum { SEASON_DAYS = 153, RINSE_MINUTES = 3, SWIM_HOUR = 17, WARM_CELSIUS = 26 };
+enum { SEASON_DAYS = 153, RINSE_SECONDS = 3 * MINUTE, SWIM_HOUR = 17, WARM_CELSIUS = 26 };
 
-// ---- The summer. Replace these two functions with your own records. ----
+// ---- The summer. Replace this part with your own records. ----
+
+// The pool never evaporates faster than this, and a day's heat lasts no longer.
+static const double peak_evaporation_mm_per_hour = 1, hot_hours = 12;
 
 static pool_Weather weather_at(int day, double hour) {
   double midsummer = sin(M_PI * (day + 25) / 215);
@@ -48,7 +51,8 @@ typedef struct {
 
 typedef struct {
   Timer timer;
-  int rinse_minutes_left;
+  int rinse_seconds_left;
+  bool is_rinse_counted;
   int rinses;
   bool is_filling;
 } Daemon;
@@ -59,25 +63,43 @@ static bool is_roof_worth_it(const pool_Weather *weather, double pool_celsius) {
   return pool_celsius < 30 && watts_per_m2 > 100;
 }
 
+static bool has_room_for_a_minute_of_tap(const pool_Report *last) {
+  return last->liters + farmhouse.tap_liters_per_minute <= farmhouse.basin.rim_mm * farmhouse.basin.surface_m2;
+}
+
 // A refill begins at the warning, and goes a third of the way to the rim, which leaves room for rain.
 static bool should_fill(bool was_filling, const pool_Report *last) {
   pool_Basin basin = farmhouse.basin;
   int64_t top_up_mm = basin.refill_mm + (basin.rim_mm - basin.refill_mm) / 3;
-  bool has_room_for_a_minute = last->liters + farmhouse.tap_liters_per_minute <= basin.rim_mm * basin.surface_m2;
-  return has_room_for_a_minute && (last->warnings.refill || (was_filling && last->level_mm < top_up_mm));
+  return has_room_for_a_minute_of_tap(last) && (last->warnings.refill || (was_filling && last->level_mm < top_up_mm));
 }
 
-// Chooses the controls for the next minute.
-static pool_Controls decide(Daemon *daemon, int hour, const pool_Weather *weather, const pool_Report *last) {
+// What has to be left above the skimmer for a second's evaporation, and for a hot day if the tap can fall behind.
+static double reserve_liters(void) {
+  double evaporation_per_hour = peak_evaporation_mm_per_hour * farmhouse.basin.surface_m2;
+  double shortfall_per_hour = fmax(evaporation_per_hour - farmhouse.tap_liters_per_minute * 60, 0);
+  double rounding = 3;  // Waste, evaporation and tap water are in whole liters, so each can be one out.
+  return evaporation_per_hour / HOUR + shortfall_per_hour * hot_hours + rounding;
+}
+
+// Whether the skimmer stays covered if the reported flow goes to waste for another second.
+static bool can_spare_a_second(const pool_Report *rinsing) {
+  int64_t above_skimmer = rinsing->liters - farmhouse.basin.skimmer_mm * farmhouse.basin.surface_m2;
+  return above_skimmer - rinsing->pump.flow_m3h * 1000 / HOUR >= reserve_liters();
+}
+
+// Decides, at the start of a minute, whether to refill and whether to begin a rinse.
+static void decide(Daemon *daemon, int hour, const pool_Report *last) {
   bool is_due = daemon->timer.is_on[hour];
   daemon->is_filling = should_fill(daemon->is_filling, last);
-  if (is_due && last->warnings.rinse_filter && !daemon->is_filling && daemon->rinse_minutes_left == 0) {
-    daemon->rinse_minutes_left = RINSE_MINUTES;
-    daemon->rinses++;
+  if (is_due && last->warnings.rinse_filter && !daemon->is_filling && daemon->rinse_seconds_left == 0) {
+    daemon->rinse_seconds_left = RINSE_SECONDS;
+    daemon->is_rinse_counted = false;
   }
+}
 
-  bool is_rinsing = daemon->rinse_minutes_left > 0;
-  if (is_rinsing) daemon->rinse_minutes_left--;
+static pool_Controls controls_of(const Daemon *daemon, int hour, const pool_Weather *weather, const pool_Report *last) {
+  bool is_due = daemon->timer.is_on[hour], is_rinsing = daemon->rinse_seconds_left > 0;
   return (pool_Controls){
     .pump_on = is_due || is_rinsing,
     .intakes = {.skimmer = true},
@@ -93,6 +115,43 @@ static _Noreturn void refused(pool_OutOfRange why) {
   pool_Str field = pool_Field_label(why.field);
   fprintf(stderr, "season: %.*s has to be from %g to %g\n", (int)field.size, field.data, why.low, why.high);
   exit(1);
+}
+
+static pool_Report advance(pool_Pool *pool, int seconds, const pool_Weather *weather, const pool_Tariff *tariff,
+                           const pool_Controls *controls) {
+  pool_ReportOrOutOfRange result = pool_Pool_advance(pool, seconds, weather, tariff, controls);
+  if (result.kind == pool_ReportOrOutOfRange_failed) refused(result.failed);
+  return result.ok;
+}
+
+// Runs the pool for a minute as the daemon would, and brings the report up to date.
+static void run_minute(pool_Pool *pool, Daemon *daemon, int day, int minute, pool_Report *report) {
+  int hour = minute / 60, seconds_left = MINUTE;
+  pool_Weather weather = weather_at(day, minute / 60.0);
+  pool_Tariff tariff = tariff_at(day, hour);
+  decide(daemon, hour, report);
+
+  for (; seconds_left > 0 && daemon->rinse_seconds_left > 0; seconds_left--) {
+    // A call of no seconds gives the rinse's flow before any water goes.
+    pool_Controls rinsing = controls_of(daemon, hour, &weather, report);
+    pool_Report before = advance(pool, 0, &weather, &tariff, &rinsing);
+    if (!can_spare_a_second(&before)) {
+      // The refill doesn't wait for the warning, since a low mark may not have been reached.
+      daemon->rinse_seconds_left = 0;
+      daemon->is_filling = has_room_for_a_minute_of_tap(&before);
+      break;
+    }
+
+    *report = advance(pool, 1, &weather, &tariff, &rinsing);
+    daemon->rinse_seconds_left--;
+    if (!daemon->is_rinse_counted && report->ledger.waste > before.ledger.waste) {
+      daemon->rinses++;
+      daemon->is_rinse_counted = true;
+    }
+  }
+
+  pool_Controls controls = controls_of(daemon, hour, &weather, report);
+  *report = advance(pool, seconds_left, &weather, &tariff, &controls);
 }
 
 // Without this, the owner would blame the timer for what the pool's equipment did.
@@ -112,13 +171,7 @@ static void try_timer(const char *name, Timer timer) {
   double celsius_total = 0;
   for (int day = 0; day < SEASON_DAYS; day++) {
     for (int minute = 0; minute < DAY / MINUTE; minute++) {
-      pool_Weather weather = weather_at(day, minute / 60.0);
-      pool_Tariff tariff = tariff_at(day, minute / 60);
-      pool_Controls controls = decide(&daemon, minute / 60, &weather, &report);
-      pool_ReportOrOutOfRange result = pool_Pool_advance(&made.ok, MINUTE, &weather, &tariff, &controls);
-      if (result.kind == pool_ReportOrOutOfRange_failed) refused(result.failed);
-      report = result.ok;
-
+      run_minute(&made.ok, &daemon, day, minute, &report);
       if (minute == SWIM_HOUR * 60) {
         clear_days += report.clarity == pool_Clarity_clear;
         warm_days += report.celsius >= WARM_CELSIUS;
