@@ -33,6 +33,10 @@ static pool_Report run(pool_Pool *pool, int64_t seconds, pool_Weather weather, p
   return result.ok;
 }
 
+static bool is_text(pool_Str actual, const char *expected) {
+  return actual.size == strlen(expected) && !memcmp(actual.data, expected, actual.size);
+}
+
 static void test_the_tap_fills_the_pool(void) {
   pool_Pool pool = new_pool(&farmhouse, &first_of_may);
   pool_Report report = run(&pool, HOUR, still, (pool_Controls){.tap_open = true});
@@ -54,10 +58,14 @@ static void test_a_faulty_sensor_is_named_and_the_pool_carries_on(void) {
 
   pool_ReportOrOutOfRange result = pool_Pool_advance(&pool, HOUR, &faulty, &tariff, &idle);
   EXPECT(result.kind == pool_ReportOrOutOfRange_failed);
-  pool_Str label = pool_Field_label(result.failed.field);
-  EXPECT(label.size == strlen("rain_mm_per_hour") && !memcmp(label.data, "rain_mm_per_hour", label.size));
+  EXPECT(is_text(pool_Field_label(result.failed.field), "rain_mm_per_hour"));
   EXPECT(pool_Pool_report(&pool).liters == first_of_may.liters);
   run(&pool, HOUR, still, idle);
+}
+
+static void test_a_number_past_the_last_field_is_unknown(void) {
+  EXPECT(is_text(pool_Field_label(0), "surface_m2") && is_text(pool_Field_label(35), "filter_valve"));
+  EXPECT(is_text(pool_Field_label(36), "unknown") && is_text(pool_Field_label(255), "unknown"));
 }
 
 static void test_a_bad_valve_position_is_refused_and_changes_nothing(void) {
@@ -117,6 +125,7 @@ int main(void) {
   test_the_tap_fills_the_pool();
   test_draining_stops_at_the_skimmer();
   test_a_faulty_sensor_is_named_and_the_pool_carries_on();
+  test_a_number_past_the_last_field_is_unknown();
   test_a_bad_valve_position_is_refused_and_changes_nothing();
   test_an_empty_design_is_refused();
   test_a_restarted_daemon_resumes_from_a_report();
