@@ -4,6 +4,10 @@ set -eu
 
 stet build --lib c pool.stet -o dist/c
 
+# The header names each export that may abort its caller, even by testing an argument's type, which no claim covers.
+# Only advance may, in the ways that README.md lists.
+if grep ' may stop: ' dist/c/pool.h | grep -v '^// Pool\.advance ' >&2; then exit 1; fi
+
 compile() {
   cc -O2 -Wall -Wextra -Werror -iquote dist/c "hosts/c/$1.c" dist/c/libpool.a -lm -o "dist/$1"
 }

@@ -68,6 +68,26 @@ static void test_a_number_past_the_last_field_is_unknown(void) {
   EXPECT(is_text(pool_Field_label(36), "unknown") && is_text(pool_Field_label(255), "unknown"));
 }
 
+static void test_every_number_has_a_label(void) {
+  const char *names[36] = {
+    "surface_m2", "rim_mm", "skimmer_mm", "wall_intake_mm", "refill_mm", "start_liters", "start_celsius",
+    "shutoff_kpa", "shutoff_watts", "max_flow_m3h", "max_flow_watts", "pipes_kpa", "filter_clean_kpa",
+    "filter_full_kpa", "filter_capacity_grams", "filter_trapped_share", "filter_rinse_liters", "panels_area_m2",
+    "panels_efficiency", "panels_loss_watts_per_m2_kelvin", "panels_pipes_kpa", "panels_height_m",
+    "dust_in_water_grams", "dust_in_filter_grams", "tap_liters_per_minute", "tap_celsius", "seconds", "air_celsius",
+    "humidity_percent", "wind_m_per_second", "sun_watts_per_m2", "rain_mm_per_hour", "dust_mg_per_m2_hour",
+    "electricity_per_kwh", "water_per_m3", "filter_valve",
+  };
+
+  for (int64_t number = -70000; number <= 70000; number++) {
+    EXPECT(is_text(pool_Field_label(number), number >= 0 && number < 36 ? names[number] : "unknown"));
+  }
+
+  // Cut to 32 bits, the first two would be field 0.
+  const int64_t huge[] = {INT64_C(1) << 32, INT64_MIN, INT64_MAX};
+  for (size_t i = 0; i < sizeof huge / sizeof *huge; i++) EXPECT(is_text(pool_Field_label(huge[i]), "unknown"));
+}
+
 static void test_a_bad_valve_position_is_refused_and_changes_nothing(void) {
   // A byte would take 256 and 259 for `filter` and `waste`.
   const int64_t positions[] = {5, 6, 255, 256, 259, -1, INT64_MIN, INT64_MAX};
@@ -126,6 +146,7 @@ int main(void) {
   test_draining_stops_at_the_skimmer();
   test_a_faulty_sensor_is_named_and_the_pool_carries_on();
   test_a_number_past_the_last_field_is_unknown();
+  test_every_number_has_a_label();
   test_a_bad_valve_position_is_refused_and_changes_nothing();
   test_an_empty_design_is_refused();
   test_a_restarted_daemon_resumes_from_a_report();
