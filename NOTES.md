@@ -13,6 +13,7 @@ None.
 7. A bad reading or valve position is refused and changes nothing. It doesn't bring down the daemon that holds my relays.
 8. A reading within a sensor's small error gives exactly the report that 0 W/m² or 100% would.
 9. No rinse that `season` runs leaves the pump dry, in a pool whose tap can keep it at its refill mark.
+10. No number given for a field's label brings down my daemon.
 
 ## Other rules
 - The pump has suction while any open intake is covered, even if another open one is dry.

@@ -54,14 +54,15 @@ These hold for every call that returns. The claims are in pool.stet, its parts b
 - **Warnings.** The refill warning is on exactly when the level is below its mark, and so whenever any intake is dry. One call can bring both the warning and the loss of suction. The rinse warning is on exactly when the filter holds its capacity or more.
 - **Cost.** Each step counts the pump's power for the whole of that step, however the valves are set. No electricity is used while the pump is off, and no tap water while the tap is shut. Each joule and liter is charged at the price given in that call, and the totals are right to the nearest cent.
 - **Bad readings.** `advance` refuses exactly those times, readings, prices and valve positions that are out of range, including NaN, and then changes nothing. `new` refuses exactly those designs and starts that are out of range.
+- **Labels.** `pool_Field_label` gives each field's name for its number, and "unknown" for any other 64-bit number.
 
-It's also proved that `new` and `report` never panic, and that `advance` comes to an end, and can only panic at the first two checks below.
+It's also proved that `new`, `report` and `pool_Field_label` never panic, and that `advance` comes to an end, and can only panic at the first two checks below.
 
 ## What's checked at run time
 These would abort the process:
 - One step moves over a billion liters or joules. The ranges of the inputs should rule that out, which is only tested.
 - A total overflows, which takes thousands of simulated years.
-- `pool_Field_label` is given a number that isn't a field, which none from the library is, or an argument of `advance` overlaps the pool's own memory.
+- An argument of `advance` overlaps the pool's own memory.
 
 ## What's only tested
 How much dust falls, is trapped or is rinsed out, how much heat is gained or lost, how much water evaporates, and how clear the water is, are only tested. So are the field and range that a refusal gives, and that the dust never goes below zero.

@@ -43,8 +43,19 @@ pub type Field =
 // The field had to be from `low` to `high`, inclusive.
 pub data OutOfRange { field: Field, low: F64, high: F64 }
 
-// Returns the field's name, for a log. The text is static, and has no zero byte after it.
-export fn Field.label(self) -> Str { @name }
+// Returns the name of the field that has this number, or "unknown" if none has, for a log. The text
+// is static, and has no zero byte after it.
+export fn Field.label(number: Int) -> Str {
+  claim never panics
+  claim every field: Field {
+    if Int(field) == number { result == field.name }
+  }
+
+  claim if not 0 <= number <= 35 { result == "unknown" }
+
+  field = Field.all.get(number) else return "unknown"
+  field.name
+}
 
 pub fn check_whole(field: Field, value: Int, low: Int, high: Int) fails OutOfRange {
   claim succeeds == (low <= value <= high)
