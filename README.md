@@ -54,6 +54,7 @@ These hold for every call that returns. The claims are in pool.stet, its parts b
 - **Warnings.** The refill warning is on exactly when the level is below its mark, and so whenever any intake is dry. One call can bring both the warning and the loss of suction. The rinse warning is on exactly when the filter holds its capacity or more.
 - **Cost.** Each step counts the pump's power for the whole of that step, however the valves are set. No electricity is used while the pump is off, and no tap water while the tap is shut. Each joule and liter is charged at the price given in that call, and the totals are right to the nearest cent.
 - **Bad readings.** `advance` refuses exactly those times, readings, prices and valve positions that are out of range, including NaN, and then changes nothing. `new` refuses exactly those designs and starts that are out of range.
+- **A sensor's small errors.** Sunshine from -30 to 0 W/m² gives exactly the report, and leaves exactly the pool, that 0 would. Humidity from 100 to 105% does the same as 100.
 - **Labels.** `pool_Field_label` gives each field's name for its number, and "unknown" for any other 64-bit number.
 
 It's also proved that `new`, `report` and `pool_Field_label` never panic, and that `advance` comes to an end, and can only panic at the first two checks below.

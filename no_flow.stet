@@ -23,7 +23,7 @@ pub fn bypassed_panels_do_nothing(
     twin.under(shut),
     seconds,
     pace(settings),
-    weather,
+    weather.as_counted(),
     tariff,
   )
 
@@ -47,7 +47,7 @@ pub fn an_idle_pump_and_its_panels_do_nothing(
 
   var real = copy pool, twin = pool.with_panels(other_panels)
   off = Settings { tap_open: settings.tap_open }
-  proof idle_steps(real.under(settings), twin.under(off), seconds, 60, weather, tariff)
+  proof idle_steps(real.under(settings), twin.under(off), seconds, 60, weather.as_counted(), tariff)
 
   report = real.advance(seconds, weather, tariff, settings.controls())
   _ = twin.advance(seconds, weather, tariff, off.controls())

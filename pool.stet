@@ -1,6 +1,6 @@
 // Models a swimming pool for a C program that keeps the clock, the sensors and the relays.
 
-part flow, no_flow, rules, steps
+part flow, no_flow, rules, sensors, steps
 
 // A panic would abort that program.
 must only panic explicitly
@@ -145,6 +145,7 @@ export fn Pool.advance(
   controls: Controls,
 ) -> Report fails OutOfRange {
   spec before = old self
+  spec counted = weather.as_counted()
 
   // It comes back to the daemon, unless a step moves an absurd amount or a total overflows.
   claim terminates
@@ -171,11 +172,11 @@ export fn Pool.advance(
 
   // A call takes its steps and does nothing else, so what's proved of a step holds all through it.
   claim if succeeds {
-    identical(before.under(@settings).after(seconds, pace(@settings), weather, tariff), some(self))
+    identical(before.under(@settings).after(seconds, pace(@settings), counted, tariff), some(self))
   }
 
   input.check_whole(:seconds, seconds, 0, max_seconds)
-  weather.check()
+  corrected = weather.checked()
   tariff.check()
   @settings = controls.checked()
 
@@ -188,13 +189,13 @@ export fn Pool.advance(
     invariant @pump_time.total() - before.pump_time.total()
       == if controls.pump_on { seconds - left } else { 0 }
     invariant identical(
-      @after(left, pace(@settings), weather, tariff),
-      before.under(@settings).after(seconds, pace(@settings), weather, tariff),
+      @after(left, pace(@settings), counted, tariff),
+      before.under(@settings).after(seconds, pace(@settings), counted, tariff),
     )
 
     step = min(left, longest_step)
     spec last = self
-    @step(step, weather, tariff)
+    @step(step, corrected, tariff)
     proof rules_carry_on(before, last, self, tariff)
     left -= step
   }

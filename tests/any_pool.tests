@@ -145,6 +145,19 @@ test "one long call gives just what its minutes do" (weather: [Pick; 6], setting
   expect whole.advance(10 * minute, weather_of(weather), tariff, controls) == by_minutes.report()
 }
 
+test "a sensor's small error gives the report that a true reading would" (
+  picks: [Pick; 6],
+  settings: Settings,
+) {
+  weather = weather_of(picks)
+  (sun_watts_per_m2, humidity_percent) = each((-30.0, 105.0), (-2.0, 100.0), (0.0, 100.5))
+  sensed = Weather { ..weather, sun_watts_per_m2, humidity_percent }
+  exact = Weather { ..weather, sun_watts_per_m2: 0.0, humidity_percent: 100.0 }
+  var pool = farmhouse.pool_with(44_800), twin = farmhouse.pool_with(44_800)
+  expect pool.advance(2 * minute, sensed, tariff, settings.controls())
+    == twin.advance(2 * minute, exact, tariff, settings.controls())
+}
+
 test "steps of a minute are short enough to agree with steps of a second" {
   start = Start { ..farmhouse.start, dust: Dust { in_water_grams: 200.0, in_filter_grams: 0.0 } }
   controls = Controls { ..pumping(:filter), roof_open: true, tap_open: true }
@@ -225,7 +238,7 @@ test "a valve position that doesn't exist is refused by name" {
 
 test "a refusal gives the range that's allowed" {
   var pool = farmhouse.pool_with(44_800)
-  fog = Weather { ..noon, humidity_percent: 100.5 }
+  fog = Weather { ..noon, humidity_percent: 105.01 }
   expect pool.advance(hour, fog, tariff, idle) fails OutOfRange { low, high, .. }
-    and (low, high) == (0.0, 100.0)
+    and (low, high) == (0.0, 105.0)
 }

@@ -63,6 +63,50 @@ static void test_a_faulty_sensor_is_named_and_the_pool_carries_on(void) {
   run(&pool, HOUR, still, idle);
 }
 
+static pool_Report filter_for_a_night(double sun_watts_per_m2, double humidity_percent) {
+  pool_Pool pool = new_pool(&farmhouse, &first_of_may);
+  pool_Weather night = {.air_celsius = 15, .humidity_percent = humidity_percent, .wind_m_per_second = 1,
+                        .sun_watts_per_m2 = sun_watts_per_m2};
+  pool_Tariff cheap = {.electricity_per_kwh = 9000};
+  pool_Controls filtering = {.pump_on = true, .intakes.skimmer = true, .filter_valve = pool_FilterValve_filter};
+  pool_ReportOrOutOfRange result = pool_Pool_advance(&pool, 8 * HOUR, &night, &cheap, &filtering);
+  EXPECT(result.kind == pool_ReportOrOutOfRange_ok);
+  EXPECT(fabs(result.ok.cost.kwh - 5.798) < 0.0005 && result.ok.cost.electricity == 52);
+  return result.ok;
+}
+
+static void test_a_night_is_counted_despite_a_sensors_small_error(void) {
+  const double suns[] = {-2, -30, 0}, humidities[] = {100.5, 105, 100};
+  for (int i = 0; i < 3; i++) {
+    pool_Report dark = filter_for_a_night(suns[i], 80);
+    EXPECT(dark.ledger.evaporated == 28 && fabs(dark.celsius - 17.11) < 0.005);
+    EXPECT(dark.celsius == filter_for_a_night(0, 80).celsius);
+
+    pool_Report dewy = filter_for_a_night(-2, humidities[i]);
+    EXPECT(dewy.ledger.evaporated == 14 && fabs(dewy.celsius - 17.32) < 0.005);
+    EXPECT(dewy.celsius == filter_for_a_night(0, 100).celsius);
+  }
+}
+
+static void expect_refusal(pool_Weather weather, pool_Field field, double low, double high) {
+  pool_Pool pool = new_pool(&farmhouse, &first_of_may), before = pool;
+  pool_Controls busy = {.pump_on = true, .intakes.skimmer = true, .tap_open = true};
+  pool_ReportOrOutOfRange result = pool_Pool_advance(&pool, HOUR, &weather, &tariff, &busy);
+  EXPECT(result.kind == pool_ReportOrOutOfRange_failed);
+  EXPECT(result.failed.field == field && result.failed.low == low && result.failed.high == high);
+  EXPECT(!memcmp(&pool, &before, sizeof pool));
+}
+
+static void test_a_larger_error_is_refused_with_the_accepted_range(void) {
+  expect_refusal((pool_Weather){.sun_watts_per_m2 = -30.01}, pool_Field_sun_watts_per_m2, -30, 2500);
+  expect_refusal((pool_Weather){.sun_watts_per_m2 = 2500.01}, pool_Field_sun_watts_per_m2, -30, 2500);
+  expect_refusal((pool_Weather){.sun_watts_per_m2 = NAN}, pool_Field_sun_watts_per_m2, -30, 2500);
+  expect_refusal((pool_Weather){.humidity_percent = 105.01}, pool_Field_humidity_percent, 0, 105);
+  expect_refusal((pool_Weather){.humidity_percent = -0.01}, pool_Field_humidity_percent, 0, 105);
+  expect_refusal((pool_Weather){.humidity_percent = NAN}, pool_Field_humidity_percent, 0, 105);
+  expect_refusal((pool_Weather){.sun_watts_per_m2 = -2, .wind_m_per_second = -0.01}, pool_Field_wind_m_per_second, 0, 120);
+}
+
 static void test_a_number_past_the_last_field_is_unknown(void) {
   EXPECT(is_text(pool_Field_label(0), "surface_m2") && is_text(pool_Field_label(35), "filter_valve"));
   EXPECT(is_text(pool_Field_label(36), "unknown") && is_text(pool_Field_label(255), "unknown"));
@@ -145,6 +189,8 @@ int main(void) {
   test_the_tap_fills_the_pool();
   test_draining_stops_at_the_skimmer();
   test_a_faulty_sensor_is_named_and_the_pool_carries_on();
+  test_a_night_is_counted_despite_a_sensors_small_error();
+  test_a_larger_error_is_refused_with_the_accepted_range();
   test_a_number_past_the_last_field_is_unknown();
   test_every_number_has_a_label();
   test_a_bad_valve_position_is_refused_and_changes_nothing();
