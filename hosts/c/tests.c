@@ -51,6 +51,16 @@ static void test_draining_stops_at_the_skimmer(void) {
   EXPECT(report.pump.state == pool_PumpState_no_suction && report.warnings.refill);
 }
 
+static void test_a_long_rinse_runs_for_its_whole_time(void) {
+  pool_Start clogged = first_of_may;
+  clogged.dust.in_filter_grams = 200;
+  pool_Pool pool = new_pool(&farmhouse, &clogged);
+  pool_Controls rinsing = {.pump_on = true, .intakes.skimmer = true, .filter_valve = pool_FilterValve_rinse};
+  pool_Report report = run(&pool, HOUR, still, rinsing);
+  EXPECT(report.ledger.waste == 2561 && report.warnings.refill);
+  EXPECT(report.pump_time.pumping_seconds == 833 && report.pump_time.no_suction_seconds == 2767);
+}
+
 static void test_a_faulty_sensor_is_named_and_the_pool_carries_on(void) {
   pool_Pool pool = new_pool(&farmhouse, &first_of_may);
   pool_Weather faulty = still;
@@ -188,6 +198,7 @@ static void test_the_largest_pool_for_the_longest_time(void) {
 int main(void) {
   test_the_tap_fills_the_pool();
   test_draining_stops_at_the_skimmer();
+  test_a_long_rinse_runs_for_its_whole_time();
   test_a_faulty_sensor_is_named_and_the_pool_carries_on();
   test_a_night_is_counted_despite_a_sensors_small_error();
   test_a_larger_error_is_refused_with_the_accepted_range();
