@@ -1,7 +1,7 @@
 # Notes
 
 ## Open questions
-None.
+- **How slow a tap still "keeps the pool at its refill mark", in rule 9?** It's taken to be one that replaces a hot day's evaporation within that day. A slower one can get through a summer on the water above the mark, and then a rinse may use what the pump needs weeks later. That's reported as any dry pump is.
 
 ## Rules that must always hold
 1. No liter appears or vanishes. What's in the pool is what it started with, plus rain and tap water, less evaporation, overflow and what the pump sent to waste.
@@ -34,4 +34,4 @@ None.
 - Electricity may have a negative price, and water may not. Half a cent rounds up. Standing charges and taxes aren't added.
 - `season` opens the tap at the refill warning, and fills a third of the way from that mark to the rim. It never opens it unless a minute's water fits, and puts off a rinse while it's filling.
 - `season` begins a rinse only in the timer's hours. It lasts three minutes where there's water enough, and otherwise ends, to the second, before the skimmer is uncovered. That begins a refill even with no warning, and a filter that's still full is rinsed again after it. Each rinse that sends water to waste counts once.
-- A rinse leaves about 3 liters above the skimmer. If the tap gives under 1 mm an hour, it also leaves 12 hours of what the tap lacks of that, so up to 12 mm. A pool that can't spare a second's flow beyond this, even when it's full, is never rinsed.
+- Such a rinse leaves at least 3 liters above the skimmer. If the tap gives under 1 mm an hour, it also leaves 12 hours of what the tap lacks of that, so up to 12 mm. A pool that can't spare a second's flow beyond this, even when it's full, is never rinsed.

@@ -15,7 +15,7 @@ enum { SEASON_DAYS = 153, RINSE_SECONDS = 3 * MINUTE, SWIM_HOUR = 17, WARM_CELSI
 
 // ---- The summer. Replace this part with your own records. ----
 
-// The pool never evaporates faster than this, and a day's heat lasts no longer.
+// The most evaporation that a rinse allows for, and how much of a day that may last.
 static const double peak_evaporation_mm_per_hour = 1, hot_hours = 12;
 
 static pool_Weather weather_at(int day, double hour) {
