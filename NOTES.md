@@ -1,7 +1,7 @@
 # Notes
 
 ## Open questions
-- **How slow a tap still "keeps the pool at its refill mark", in rule 9?** It's taken to be one that replaces a hot day's evaporation within that day. A slower one can get through a summer on the water above the mark, and then a rinse may use what the pump needs weeks later. That's reported as any dry pump is.
+None.
 
 ## Rules that must always hold
 1. No liter appears or vanishes. What's in the pool is what it started with, plus rain and tap water, less evaporation, overflow and what the pump sent to waste.
@@ -9,20 +9,25 @@
 3. The roof panels neither warm nor cool the pool unless water is flowing through them.
 4. The refill mark is above every intake, and no report has a dry intake without the refill warning. I'm told to rinse when the filter is full.
 5. I pay for all the electricity that the pump takes and all the water that the tap gives, and for nothing else, at the tariff of that moment.
-6. The flow is the one at which the pump's pressure meets the resistance of the pipes and the filter.
+6. At every speed, the pump runs where its slowed curve meets the resistance of the pipes and the filter, and I pay for just the power on that curve.
 7. A bad reading or valve position is refused and changes nothing. It doesn't bring down the daemon that holds my relays.
 8. A reading within a sensor's small error gives exactly the report that 0 W/m² or 100% would.
-9. No rinse that `season` runs leaves the pump dry, in a pool whose tap can keep it at its refill mark.
+9. No rinse that `season` runs leaves the pump dry, in a pool whose tap can keep it at its refill mark. A tap can if it replaces a hot day's evaporation within that day.
 10. No number given for a field's label brings down my daemon.
+11. A daemon that sets no speed, fixed power or needed rinse flow needs only recompiling, and gets exactly the reports that it got before the library had them.
+12. `season` never runs the pump blocked.
 
 ## Other rules
 - The pump has suction while any open intake is covered, even if another open one is dry.
 - A level exactly at an intake still feeds it, so draining stops one liter below. The floor drain feeds until the pool is empty. With every intake closed, there's no suction.
 - The pump primes itself again as soon as an open intake is covered. Running dry takes half of its shutoff power, and running blocked takes all of it. Neither damages it or warms the water.
-- `blocked` means that the filter valve is closed, or that the roof is higher than the pump can lift.
+- `blocked` means that the filter valve is closed, or that the roof is higher than the pump can lift at its speed.
+- A speed is a whole percent from 20 to 100, and 0 means 100. Any other is refused with the range 20 to 100, even with the pump off.
+- At a share s of full speed, the greatest flow is s times the data sheet's, and the shutoff pressure s² times. Each of the two powers is the fixed power, plus s³ times the rest. Running dry and blocked go by that curve too. The fixed power is from 0 to the lesser of the data sheet's two powers.
+- A good rinse needs a flow, from 0 to 1000 m³/h. Below it, a liter cleans as (flow ÷ needed flow)² of a liter would, by the flow at the start of that second. That holds at full speed too, if a clogged filter is what slows the flow. Every liter still goes to waste.
 - Rinsing means backwash. The filter valve has five positions, numbered 0 to 4, and any other number is refused. The short settling run that a six-way valve labels "rinse" is given as `waste`.
 - Rinsing and draining go through the same resistance as the pool's pipes, and never reach the roof. Nothing siphons while the pump is off.
-- The library never works a valve itself. An open roof valve at night cools the pool, and an open tap overflows it and is still paid for.
+- The library never changes a speed or a valve itself. An open roof valve at night cools the pool, and an open tap overflows it and is still paid for.
 - A call always runs for its whole time, and the refill mark only has to be 1 mm above the intakes. So one call can go from no warning to a dry pump.
 - Warnings and the pump's state describe the end of a call. `pump_time` shows whether the pump ran dry or blocked during it.
 - Time runs in steps of a minute, or of a second while the pump is set to send water to waste. So one long call gives just what its minutes would, and other ways of cutting it up differ slightly.
@@ -35,3 +40,6 @@
 - `season` opens the tap at the refill warning, and fills a third of the way from that mark to the rim. It never opens it unless a minute's water fits, and puts off a rinse while it's filling.
 - `season` begins a rinse only in the timer's hours. It lasts three minutes where there's water enough, and otherwise ends, to the second, before the skimmer is uncovered. That begins a refill even with no warning, and a filter that's still full is rinsed again after it. Each rinse that sends water to waste counts once.
 - Such a rinse leaves at least 3 liters above the skimmer. If the tap gives under 1 mm an hour, it also leaves 12 hours of what the tap lacks of that, so up to 12 mm. A pool that can't spare a second's flow beyond this, even when it's full, is never rinsed.
+- A timer's speed is written in digits alone, so `@+70` and `@ 70` are mistyped, and `@070` is 70. Where spans overlap, the fastest wins. `season` rinses at full speed, and then returns to the timer's.
+- `season` opens the roof when the sun is worth it and the flow that way is at least a quarter of the flow without it, at that moment's speed and with the filter as it then is. Otherwise filtering goes on with the roof shut.
+- If too little flow kept the roof shut for an hour or more of useful sun, a line says so in whole hours, rounded down, as "1 hour" or "466 hours". It follows any line about a dry pump. Time when the pump is off, rinsing or dry doesn't count.
