@@ -3,7 +3,7 @@
 part of pool
 
 spec fn Pool.is_right_duty(self, duty: Duty) -> Bool {
-  pump = @design.pump
+  pump = @slowed_curve()
   if not @settings.pump_on { return duty.state == :off and duty.watts == 0.0 }
   if not @water.basin.feeds(@settings.intakes, @water.liters) {
     return duty.state == :no_suction and identical(duty.watts, pump.shutoff_watts * 0.5)
@@ -19,6 +19,21 @@ spec fn Pool.is_right_duty(self, duty: Duty) -> Bool {
   }
 
   is_on_curve(pump, duty) and (duty.kpa - @route().kpa_at(duty.flow_m3h)).abs() <= 1e-6
+}
+
+// The data sheet at the speed that's set. It checks `at_speed`, so it mustn't call it.
+spec fn Pool.slowed_curve(self) -> Pump {
+  (sheet, fixed) = (@design.pump, @design.pump.fixed_watts)
+  if @settings.speed == 100 { return sheet }
+
+  s = F64(@settings.speed) / 100.0
+  Pump {
+    ..sheet,
+    max_flow_m3h: sheet.max_flow_m3h * s,
+    shutoff_kpa: sheet.shutoff_kpa * (s * s),
+    shutoff_watts: fixed + (sheet.shutoff_watts - fixed) * (s * s * s),
+    max_flow_watts: fixed + (sheet.max_flow_watts - fixed) * (s * s * s),
+  }
 }
 
 spec fn is_blocked(pump: Pump, duty: Duty) -> Bool {

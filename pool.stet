@@ -160,7 +160,7 @@ export fn Pool.advance(
       and controls.is_valid())
   claim if fails { identical(self, before) }
   claim if succeeds {
-    @settings.controls() == controls and identical(result, @report())
+    @settings.controls() == controls.as_counted() and identical(result, @report())
   }
 
   claim if succeeds { @follows_rules_since(before, tariff) }
@@ -185,7 +185,7 @@ export fn Pool.advance(
   var left = seconds
   while left > 0 {
     // The rules hold for the steps so far, and the steps that are left will finish the call.
-    invariant @settings.controls() == controls and @follows_rules_since(before, tariff)
+    invariant @settings.controls() == controls.as_counted() and @follows_rules_since(before, tariff)
     invariant @pump_time.total() - before.pump_time.total()
       == if controls.pump_on { seconds - left } else { 0 }
     invariant identical(
@@ -256,9 +256,10 @@ fn Pool.duty(self) -> Duty {
   claim if @design.is_valid() { @is_right_duty(result) }
 
   if not @settings.pump_on { return Duty { state: :off } }
-  if not @water.has_suction(@settings.intakes) { return @design.pump.running_dry() }
-  if @settings.filter_valve.outlet == :nowhere { return @design.pump.running_at(0.0) }
-  @design.pump.running_at(@design.pump.flow_through(@circuit()))
+  pump = @design.pump.at_speed(@settings.speed)
+  if not @water.has_suction(@settings.intakes) { return pump.running_dry() }
+  if @settings.filter_valve.outlet == :nowhere { return pump.running_at(0.0) }
+  pump.running_at(pump.flow_through(@circuit()))
 }
 
 fn Pool.circuit(self) -> Circuit {

@@ -1,3 +1,4 @@
+import ./hydraulics { Speed, full_speed, min_speed }
 import ./input { OutOfRange }
 
 // Which of the valves on the pump's suction side are open.
@@ -38,9 +39,18 @@ pub data Controls {
   roof_open: Bool = false,
   // The tap that refills the pool.
   tap_open: Bool = false,
+  // The pump's speed, from 20 to 100. If it's left out, it's 0, which means 100.
+  speed_percent: Int = 0,
 }
 
-pub spec fn Controls.is_valid(self) -> Bool { 0 <= @filter_valve <= 4 }
+pub spec fn Controls.is_valid(self) -> Bool {
+  0 <= @filter_valve <= 4 and (@speed_percent == 0 or 20 <= @speed_percent <= 100)
+}
+
+// What valid controls count as.
+pub spec fn Controls.as_counted(self) -> Controls {
+  Controls { ..self, speed_percent: if @speed_percent == 0 { 100 } else { @speed_percent } }
+}
 
 // Controls that have been checked.
 pub data Settings {
@@ -49,18 +59,23 @@ pub data Settings {
   filter_valve: FilterValve = :filter,
   roof_open: Bool = false,
   tap_open: Bool = false,
+  speed: Speed = full_speed,
 }
 
 pub fn Controls.checked(self) -> Settings fails OutOfRange {
   claim succeeds == @is_valid()
-  claim if succeeds { result.controls() == self }
+  claim if succeeds { result.controls() == @as_counted() }
 
+  filter_valve = FilterValve.at(@filter_valve)
+  speed = if @speed_percent == 0 { full_speed } else { @speed_percent }
+  input.check_whole(:speed_percent, speed, min_speed, full_speed)
   Settings {
     pump_on: @pump_on,
     intakes: @intakes,
-    filter_valve: FilterValve.at(@filter_valve),
+    filter_valve,
     roof_open: @roof_open,
     tap_open: @tap_open,
+    speed,
   }
 }
 
@@ -72,6 +87,7 @@ pub fn Settings.controls(self) -> Controls {
     filter_valve: Int(@filter_valve),
     roof_open: @roof_open,
     tap_open: @tap_open,
+    speed_percent: @speed,
   }
 }
 

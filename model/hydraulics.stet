@@ -11,6 +11,8 @@ pub data Pump {
   // The flow and the power with nothing in the way.
   max_flow_m3h: F64,
   max_flow_watts: F64,
+  // The part of both powers that doesn't fall with speed. It's 0 if it's left out.
+  fixed_watts: F64 = 0.0,
 }
 
 pub const max_kpa = 1000.0
@@ -20,6 +22,8 @@ pub spec fn Pump.is_valid(self) -> Bool {
     and 1.0 <= @shutoff_watts <= 100_000.0
     and 0.1 <= @max_flow_m3h <= 1000.0
     and 1.0 <= @max_flow_watts <= 100_000.0
+    and 0.0 <= @fixed_watts <= @shutoff_watts
+    and @fixed_watts <= @max_flow_watts
 }
 
 pub fn Pump.check(self) fails OutOfRange {
@@ -27,6 +31,29 @@ pub fn Pump.check(self) fails OutOfRange {
   input.check(:shutoff_watts, @shutoff_watts, 1.0, 100_000.0)
   input.check(:max_flow_m3h, @max_flow_m3h, 0.1, 1000.0)
   input.check(:max_flow_watts, @max_flow_watts, 1.0, 100_000.0)
+  input.check(:fixed_watts, @fixed_watts, 0.0, min(@shutoff_watts, @max_flow_watts))
+}
+
+pub const min_speed = 20
+pub const full_speed = 100
+
+// A percentage of the speed that the data sheet is for.
+pub type Speed = Int where min_speed <= it <= full_speed
+
+// Returns the pump's curve at that speed, by the affinity laws.
+pub fn Pump.at_speed(self, speed: Speed) -> Pump {
+  // Taking the fixed power out and adding it back could round the data sheet's own figures.
+  if speed == full_speed { return self }
+
+  share = F64(speed) / F64(full_speed)
+  cubed = share * share * share
+  Pump {
+    shutoff_kpa: @shutoff_kpa * (share * share),
+    shutoff_watts: @fixed_watts + (@shutoff_watts - @fixed_watts) * cubed,
+    max_flow_m3h: @max_flow_m3h * share,
+    max_flow_watts: @fixed_watts + (@max_flow_watts - @fixed_watts) * cubed,
+    fixed_watts: @fixed_watts,
+  }
 }
 
 fn Pump.kpa_at(self, flow_m3h: F64) -> F64 {

@@ -39,6 +39,8 @@ pub type Field =
   | electricity_per_kwh
   | water_per_m3
   | filter_valve
+  | speed_percent
+  | fixed_watts
 
 // The field had to be from `low` to `high`, inclusive.
 pub data OutOfRange { field: Field, low: F64, high: F64 }
@@ -51,7 +53,7 @@ export fn Field.label(number: Int) -> Str {
     if Int(field) == number { result == field.name }
   }
 
-  claim if not 0 <= number <= 35 { result == "unknown" }
+  claim if not 0 <= number <= 37 { result == "unknown" }
 
   field = Field.all.get(number) else return "unknown"
   field.name

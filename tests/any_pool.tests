@@ -28,9 +28,11 @@ fn Pick.whole(self, low: Int, usual: Int, high: Int) -> Int {
   }
 }
 
-fn design_of(picks: [Pick; 19]) -> Design {
+fn design_of(picks: [Pick; 20]) -> Design {
   rim_mm = picks[0].whole(1, 1500, 10_000)
   clean_kpa = picks[1].of(0.0, 30.0, 1000.0)
+  shutoff_watts = picks[4].of(1.0, 500.0, 100_000.0)
+  max_flow_watts = picks[6].of(1.0, 900.0, 100_000.0)
   Design {
     basin: Basin {
       surface_m2: picks[2].whole(1, 32, 10_000),
@@ -41,9 +43,10 @@ fn design_of(picks: [Pick; 19]) -> Design {
     },
     pump: Pump {
       shutoff_kpa: picks[3].of(1.0, 160.0, 1000.0),
-      shutoff_watts: picks[4].of(1.0, 500.0, 100_000.0),
+      shutoff_watts,
       max_flow_m3h: picks[5].of(0.1, 20.0, 1000.0),
-      max_flow_watts: picks[6].of(1.0, 900.0, 100_000.0),
+      max_flow_watts,
+      fixed_watts: picks[19].of(0.0, 0.08, 1.0) * min(shutoff_watts, max_flow_watts),
     },
     pipes_kpa: picks[7].of(0.0, 60.0, 1000.0),
     filter: Filter {
@@ -109,7 +112,7 @@ fn needed_kpa(design: Design, settings: Settings, report: Report) -> F64 {
 
 fn all_dust(report: Report) -> F64 { report.dust.in_water_grams + report.dust.in_filter_grams }
 
-test "every report makes sense" (equipment: [Pick; 19], state: [Pick; 4], spells: List<Spell>) {
+test "every report makes sense" (equipment: [Pick; 20], state: [Pick; 4], spells: List<Spell>) {
   design = design_of(equipment)
   var pool = Pool.new(design, start_of(state, design.basin))
   for spell in spells {
@@ -132,6 +135,21 @@ test "every report makes sense" (equipment: [Pick; 19], state: [Pick; 4], spells
         == before.ledger.waste + before.ledger.overflow {
       expect all_dust(report) >= supply * (1.0 - 1e-12)
     }
+  }
+}
+
+test "a slower pump never moves more water" (
+  equipment: [Pick; 20],
+  state: [Pick; 4],
+  settings: Settings,
+) {
+  design = design_of(equipment)
+  var pool = Pool.new(design, start_of(state, design.basin)), slower_m3h = 0.0
+  for speed_percent in 20..=100 {
+    controls = Controls { ..settings.controls(), pump_on: true, speed_percent }
+    flow_m3h = pool.advance(0, noon, tariff, controls).pump.flow_m3h
+    expect slower_m3h <= flow_m3h
+    slower_m3h = flow_m3h
   }
 }
 
@@ -182,6 +200,7 @@ fn spoiled(field: Field, value: F64) -> (Design, Start)? {
     :shutoff_watts => design.pump.shutoff_watts = value
     :max_flow_m3h => design.pump.max_flow_m3h = value
     :max_flow_watts => design.pump.max_flow_watts = value
+    :fixed_watts => design.pump.fixed_watts = value
     :pipes_kpa => design.pipes_kpa = value
     :filter_clean_kpa => design.filter.clean_kpa = value
     :filter_full_kpa => design.filter.full_kpa = value

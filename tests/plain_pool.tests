@@ -57,7 +57,8 @@ fn Plain.flow_m3h(self, settings: Settings) -> F64 {
   (pump, filter, panels) = (@design.pump, @design.filter, @design.panels)
   fullness = @in_filter_grams / filter.capacity_grams
   sand_kpa = filter.clean_kpa * (1.0 - fullness) + filter.full_kpa * fullness
-  var low = 0.0, high = pump.max_flow_m3h
+  speed = F64(settings.speed) / 100.0
+  var low = 0.0, high = pump.max_flow_m3h * speed
   for _ in 0..30 {
     flow = (low + high) / 2.0
     (of_rated, of_max) = (flow / 10.0, flow / pump.max_flow_m3h)
@@ -67,32 +68,43 @@ fn Plain.flow_m3h(self, settings: Settings) -> F64 {
       needed += panels.pipes_kpa * of_rated * of_rated + 9.81 * panels.height_m
     }
 
-    if pump.shutoff_kpa * (1.0 - of_max * of_max) > needed { low = flow } else { high = flow }
+    if pump.shutoff_kpa * (speed * speed - of_max * of_max) > needed {
+      low = flow
+    } else {
+      high = flow
+    }
   }
 
   low
+}
+
+// What one of the data sheet's powers falls to, at the speed that's set.
+fn Plain.slowed(self, watts: F64, settings: Settings) -> F64 {
+  cubed = F64(settings.speed).powi(3) / 1e6
+  watts * cubed + @design.pump.fixed_watts * (1.0 - cubed)
 }
 
 // Runs the pump, and returns the liters that it moves.
 fn Plain.pump(edit self, seconds: Int, settings: Settings) -> F64 {
   (pump, time) = (@design.pump, F64(seconds))
   if not settings.pump_on { return 0.0 }
+  shutoff_watts = @slowed(pump.shutoff_watts, settings)
   if @in_reach(settings.intakes) <= 0 {
     @pump_time.no_suction_seconds += seconds
-    @joules += pump.shutoff_watts / 2.0 * time
+    @joules += shutoff_watts / 2.0 * time
     return 0.0
   }
 
-  if settings.filter_valve == :closed {
+  flow = if settings.filter_valve == :closed { 0.0 } else { @flow_m3h(settings) }
+  if flow == 0.0 {
     @pump_time.blocked_seconds += seconds
-    @joules += pump.shutoff_watts * time
+    @joules += shutoff_watts * time
     return 0.0
   }
 
-  flow = @flow_m3h(settings)
-  load = flow / pump.max_flow_m3h
+  load = flow / (pump.max_flow_m3h * F64(settings.speed) / 100.0)
   @pump_time.pumping_seconds += seconds
-  @joules += (pump.shutoff_watts * (1.0 - load) + pump.max_flow_watts * load) * time
+  @joules += (shutoff_watts * (1.0 - load) + @slowed(pump.max_flow_watts, settings) * load) * time
   flow / 3.6 * time
 }
 
@@ -222,6 +234,7 @@ const hotel = Design {
     shutoff_watts: 1100.0,
     max_flow_m3h: 17.0,
     max_flow_watts: 800.0,
+    fixed_watts: 65.0,
   },
   pipes_kpa: 85.0,
   filter: Filter {
@@ -270,6 +283,23 @@ test "every setting gives the plain model's amounts" {
     intakes = Intakes { skimmer: on[0], wall: on[1], floor_drain: on[2] }
     settings = Settings { pump_on: on[3], intakes, filter_valve, roof_open: on[4], tap_open: on[5] }
     compare(design, liters, [Spell { seconds: 10 * minute + 7, weather, settings }])
+  }
+}
+
+test "every speed gives the plain model's amounts" {
+  (design, liters) = each((farmhouse.design, 44_800), (hotel, 80_000))
+  filter_valve = each(FilterValve.all)
+  (skimmer, roof_open) = each((true, true), (true, false), (false, true))
+  for speed in 20..=100 {
+    settings = Settings {
+      pump_on: true,
+      intakes: Intakes { skimmer },
+      filter_valve,
+      roof_open,
+      speed,
+    }
+
+    compare(design, liters, [Spell { seconds: 10 * minute + 7, weather: noon, settings }])
   }
 }
 

@@ -119,22 +119,22 @@ static void test_a_larger_error_is_refused_with_the_accepted_range(void) {
 
 static void test_a_number_past_the_last_field_is_unknown(void) {
   EXPECT(is_text(pool_Field_label(0), "surface_m2") && is_text(pool_Field_label(35), "filter_valve"));
-  EXPECT(is_text(pool_Field_label(36), "unknown") && is_text(pool_Field_label(255), "unknown"));
+  EXPECT(is_text(pool_Field_label(38), "unknown") && is_text(pool_Field_label(255), "unknown"));
 }
 
 static void test_every_number_has_a_label(void) {
-  const char *names[36] = {
+  const char *names[38] = {
     "surface_m2", "rim_mm", "skimmer_mm", "wall_intake_mm", "refill_mm", "start_liters", "start_celsius",
     "shutoff_kpa", "shutoff_watts", "max_flow_m3h", "max_flow_watts", "pipes_kpa", "filter_clean_kpa",
     "filter_full_kpa", "filter_capacity_grams", "filter_trapped_share", "filter_rinse_liters", "panels_area_m2",
     "panels_efficiency", "panels_loss_watts_per_m2_kelvin", "panels_pipes_kpa", "panels_height_m",
     "dust_in_water_grams", "dust_in_filter_grams", "tap_liters_per_minute", "tap_celsius", "seconds", "air_celsius",
     "humidity_percent", "wind_m_per_second", "sun_watts_per_m2", "rain_mm_per_hour", "dust_mg_per_m2_hour",
-    "electricity_per_kwh", "water_per_m3", "filter_valve",
+    "electricity_per_kwh", "water_per_m3", "filter_valve", "speed_percent", "fixed_watts",
   };
 
   for (int64_t number = -70000; number <= 70000; number++) {
-    EXPECT(is_text(pool_Field_label(number), number >= 0 && number < 36 ? names[number] : "unknown"));
+    EXPECT(is_text(pool_Field_label(number), number >= 0 && number < 38 ? names[number] : "unknown"));
   }
 
   // Cut to 32 bits, the first two would be field 0.
@@ -157,6 +157,103 @@ static void test_a_bad_valve_position_is_refused_and_changes_nothing(void) {
   }
 
   run(&pool, HOUR, still, idle);
+}
+
+// Whether it rounds to the figure that's shown, whose last digit is worth `unit`.
+static bool rounds_to(double actual, double shown, double unit) { return fabs(actual - shown) <= unit / 2; }
+
+static pool_Controls filtering_at(int64_t speed_percent) {
+  return (pool_Controls){.pump_on = true, .intakes.skimmer = true, .speed_percent = speed_percent};
+}
+
+static pool_Report run_new(const pool_Design *design, int64_t seconds, pool_Weather weather, pool_Controls controls) {
+  pool_Pool pool = new_pool(design, &first_of_may);
+  return run(&pool, seconds, weather, controls);
+}
+
+static void test_a_slower_pump_takes_less_power(void) {
+  pool_Report half = run_new(&farmhouse, 8 * HOUR, still, filtering_at(50));
+  EXPECT(rounds_to(half.pump.flow_m3h, 5, 0.001) && rounds_to(half.pump.kpa, 30, 0.01));
+  EXPECT(rounds_to(half.pump.watts, 122.5, 0.1) && rounds_to(half.cost.kwh, 0.98, 0.001) && half.cost.electricity == 20);
+
+  pool_Design ideal = farmhouse;
+  ideal.pump.fixed_watts = 0;
+  half = run_new(&ideal, 8 * HOUR, still, filtering_at(50));
+  EXPECT(rounds_to(half.pump.watts, 87.5, 0.1) && half.cost.electricity == 14);
+
+  pool_Duty slowest = run_new(&farmhouse, 8 * HOUR, still, filtering_at(20)).pump;
+  EXPECT(rounds_to(slowest.flow_m3h, 1.441, 0.001) && rounds_to(slowest.watts, 44.83, 0.01));
+
+  for (int speed = 0; speed <= 100; speed += 100) {
+    pool_Report full = run_new(&farmhouse, 8 * HOUR, still, filtering_at(speed));
+    EXPECT(rounds_to(full.pump.flow_m3h, 11.238, 0.001) && rounds_to(full.cost.kwh, 5.798, 0.001));
+  }
+}
+
+static void test_a_slow_pump_that_is_blocked_dry_or_off(void) {
+  pool_Controls closed = filtering_at(50), shut = filtering_at(50), off = filtering_at(50);
+  closed.filter_valve = pool_FilterValve_closed;
+  shut.intakes.skimmer = false;
+  off.pump_on = false;
+
+  pool_Duty blocked = run_new(&farmhouse, HOUR, still, closed).pump, dry = run_new(&farmhouse, HOUR, still, shut).pump;
+  EXPECT(blocked.state == pool_PumpState_blocked && blocked.kpa == 40 && blocked.watts == 97.5);
+  EXPECT(dry.state == pool_PumpState_no_suction && dry.watts == 48.75);
+  EXPECT(run_new(&farmhouse, HOUR, still, off).cost.kwh == 0);
+}
+
+static pool_Report open_the_roof_for_an_hour(pool_Controls controls) {
+  pool_Weather noon = {.air_celsius = 30, .humidity_percent = 35, .wind_m_per_second = 1, .sun_watts_per_m2 = 900};
+  controls.roof_open = true;
+  return run_new(&farmhouse, HOUR, noon, controls);
+}
+
+static void test_a_slow_pump_may_not_reach_the_roof(void) {
+  pool_Report blocked = open_the_roof_for_an_hour(filtering_at(49));
+  EXPECT(blocked.pump_time.blocked_seconds == HOUR && blocked.roof_heat_kwh == 0);
+  EXPECT(rounds_to(blocked.celsius, 18.445, 0.001) && blocked.celsius == open_the_roof_for_an_hour(idle).celsius);
+
+  pool_Report trickle = open_the_roof_for_an_hour(filtering_at(50)), ample = open_the_roof_for_an_hour(filtering_at(70));
+  EXPECT(rounds_to(trickle.pump.flow_m3h, 0.230, 0.001) && rounds_to(trickle.roof_heat_kwh, 10.23, 0.01));
+  EXPECT(rounds_to(ample.pump.flow_m3h, 4.455, 0.001) && rounds_to(ample.roof_heat_kwh, 17.95, 0.01));
+}
+
+static bool is_range(pool_OutOfRange why, pool_Field field, double low, double high) {
+  return why.field == field && why.low == low && why.high == high;
+}
+
+static void test_a_bad_speed_is_refused_even_with_the_pump_off(void) {
+  // Cut to 8 or 32 bits, the last four would be 0 or 50.
+  const int64_t speeds[] = {19, 101, -1, 1, INT64_MAX, 256, 306, (INT64_C(1) << 32) + 50, INT64_MIN};
+  pool_Pool pool = new_pool(&farmhouse, &first_of_may), before = pool;
+  for (size_t i = 0; i < sizeof speeds / sizeof *speeds; i++) {
+    for (int is_on = 0; is_on <= 1; is_on++) {
+      pool_Controls faulty = {.pump_on = is_on, .intakes.skimmer = true, .tap_open = true, .speed_percent = speeds[i]};
+      pool_ReportOrOutOfRange result = pool_Pool_advance(&pool, HOUR, &still, &tariff, &faulty);
+      EXPECT(result.kind == pool_ReportOrOutOfRange_failed && is_range(result.failed, pool_Field_speed_percent, 20, 100));
+      EXPECT(!memcmp(&pool, &before, sizeof pool));
+    }
+  }
+}
+
+static pool_OutOfRange refusal_of(const pool_Design *design) {
+  pool_PoolOrOutOfRange made = pool_Pool_new(design, &first_of_may);
+  EXPECT(made.kind == pool_PoolOrOutOfRange_failed);
+  return made.failed;
+}
+
+static void test_the_fixed_power_is_at_most_the_lesser_power(void) {
+  const double bad_watts[] = {500.01, -0.01, NAN};
+  pool_Design design = farmhouse;
+  for (int i = 0; i < 3; i++) {
+    design.pump.fixed_watts = bad_watts[i];
+    EXPECT(is_range(refusal_of(&design), pool_Field_fixed_watts, 0, 500));
+  }
+
+  design.pump.fixed_watts = 500;
+  new_pool(&design, &first_of_may);
+  design.pump.max_flow_watts = 450;
+  EXPECT(is_range(refusal_of(&design), pool_Field_fixed_watts, 0, 450));
 }
 
 static void test_an_empty_design_is_refused(void) {
@@ -205,6 +302,11 @@ int main(void) {
   test_a_number_past_the_last_field_is_unknown();
   test_every_number_has_a_label();
   test_a_bad_valve_position_is_refused_and_changes_nothing();
+  test_a_slower_pump_takes_less_power();
+  test_a_slow_pump_that_is_blocked_dry_or_off();
+  test_a_slow_pump_may_not_reach_the_roof();
+  test_a_bad_speed_is_refused_even_with_the_pump_off();
+  test_the_fixed_power_is_at_most_the_lesser_power();
   test_an_empty_design_is_refused();
   test_a_restarted_daemon_resumes_from_a_report();
   test_the_largest_pool_for_the_longest_time();
