@@ -305,7 +305,7 @@ fn Pool.step(edit self, seconds: StepSeconds, weather: Weather, tariff: Tariff) 
   duty = @duty()
   @pump_time.add(duty.state, seconds)
   @bill.charge_electricity(@electricity_meter.count(duty.watts * F64(seconds)), tariff)
-  if duty.state == :pumping { @move_water(duty.flow_m3h * 1000.0 * F64(seconds) / 3600.0) }
+  if duty.state == :pumping { @move_water(F64(seconds), duty.flow_m3h) }
   if duty.state == :pumping and @settings.routes_over_roof() {
     @trade_heat_on_roof(F64(seconds), duty.flow_m3h, weather)
   }
@@ -324,12 +324,13 @@ fn PumpTime.add(edit self, state: PumpState, seconds: StepSeconds) {
   }
 }
 
-fn Pool.move_water(edit self, liters: F64) {
+fn Pool.move_water(edit self, seconds: F64, flow_m3h: F64) {
+  liters = flow_m3h * 1000.0 * seconds / 3600.0
   match @settings.filter_valve {
     :filter => @dust.trap(@design.filter, liters, @water.liters)
     :rinse => {
       gone = @send_to_waste(liters)
-      @dust.rinse(@design.filter, gone)
+      @dust.rinse(@design.filter, gone, flow_m3h)
     }
     :waste => _ = @send_to_waste(liters)
     :recirculate | :closed => {}

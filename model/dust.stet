@@ -16,6 +16,8 @@ pub data Filter {
   trapped_share: F64,
   // The water that it takes to rinse out 95% of the dust.
   rinse_liters: F64,
+  // The flow that a good rinse needs. If it's left out, it's 0, and any flow will do.
+  rinse_flow_m3h: F64 = 0.0,
 }
 
 const max_grams = 1e9
@@ -25,6 +27,7 @@ pub spec fn Filter.is_valid(self) -> Bool {
     and 1.0 <= @capacity_grams <= 1e9
     and 0.0 <= @trapped_share <= 1.0
     and 1.0 <= @rinse_liters <= 1e6
+    and 0.0 <= @rinse_flow_m3h <= 1000.0
 }
 
 pub fn Filter.check(self) fails OutOfRange {
@@ -33,6 +36,7 @@ pub fn Filter.check(self) fails OutOfRange {
   input.check(:filter_capacity_grams, @capacity_grams, 1.0, max_grams)
   input.check(:filter_trapped_share, @trapped_share, 0.0, 1.0)
   input.check(:filter_rinse_liters, @rinse_liters, 1.0, 1e6)
+  input.check(:filter_rinse_flow_m3h, @rinse_flow_m3h, 0.0, 1000.0)
 }
 
 // Where the dust is.
@@ -62,9 +66,17 @@ pub fn Dust.trap(edit self, filter: Filter, liters: F64, pool_liters: Size) {
   @in_filter_grams += trapped
 }
 
-// Passes `liters` backward through the filter, and on to waste.
-pub fn Dust.rinse(edit self, filter: Filter, liters: Size) {
-  @in_filter_grams *= F64(0.05).pow(F64(liters) / filter.rinse_liters)
+// How well a liter rinses at this flow, where 1 is as well as it can.
+fn Filter.rinse_strength(self, flow_m3h: F64) -> F64 {
+  if flow_m3h >= @rinse_flow_m3h { return 1.0 }
+  share = flow_m3h / @rinse_flow_m3h
+  share * share
+}
+
+// Passes `liters` backward through the filter at that flow, and on to waste.
+pub fn Dust.rinse(edit self, filter: Filter, liters: Size, flow_m3h: F64) {
+  useful_liters = F64(liters) * filter.rinse_strength(flow_m3h)
+  @in_filter_grams *= F64(0.05).pow(useful_liters / filter.rinse_liters)
 }
 
 // Water that's pumped out or overflows takes its share of the dust with it.

@@ -41,6 +41,7 @@ pub type Field =
   | filter_valve
   | speed_percent
   | fixed_watts
+  | filter_rinse_flow_m3h
 
 // The field had to be from `low` to `high`, inclusive.
 pub data OutOfRange { field: Field, low: F64, high: F64 }
@@ -53,7 +54,7 @@ export fn Field.label(number: Int) -> Str {
     if Int(field) == number { result == field.name }
   }
 
-  claim if not 0 <= number <= 37 { result == "unknown" }
+  claim if not 0 <= number <= 38 { result == "unknown" }
 
   field = Field.all.get(number) else return "unknown"
   field.name

@@ -28,7 +28,7 @@ fn Pick.whole(self, low: Int, usual: Int, high: Int) -> Int {
   }
 }
 
-fn design_of(picks: [Pick; 20]) -> Design {
+fn design_of(picks: [Pick; 21]) -> Design {
   rim_mm = picks[0].whole(1, 1500, 10_000)
   clean_kpa = picks[1].of(0.0, 30.0, 1000.0)
   shutoff_watts = picks[4].of(1.0, 500.0, 100_000.0)
@@ -55,6 +55,7 @@ fn design_of(picks: [Pick; 20]) -> Design {
       capacity_grams: picks[9].of(1.0, 200.0, 1e9),
       trapped_share: picks[10].of(0.0, 0.8, 1.0),
       rinse_liters: picks[11].of(1.0, 400.0, 1e6),
+      rinse_flow_m3h: picks[20].of(0.0, 8.0, 1000.0),
     },
     panels: Panels {
       area_m2: picks[12].of(0.0, 20.0, 10_000.0),
@@ -112,7 +113,7 @@ fn needed_kpa(design: Design, settings: Settings, report: Report) -> F64 {
 
 fn all_dust(report: Report) -> F64 { report.dust.in_water_grams + report.dust.in_filter_grams }
 
-test "every report makes sense" (equipment: [Pick; 20], state: [Pick; 4], spells: List<Spell>) {
+test "every report makes sense" (equipment: [Pick; 21], state: [Pick; 4], spells: List<Spell>) {
   design = design_of(equipment)
   var pool = Pool.new(design, start_of(state, design.basin))
   for spell in spells {
@@ -139,7 +140,7 @@ test "every report makes sense" (equipment: [Pick; 20], state: [Pick; 4], spells
 }
 
 test "a slower pump never moves more water" (
-  equipment: [Pick; 20],
+  equipment: [Pick; 21],
   state: [Pick; 4],
   settings: Settings,
 ) {
@@ -207,6 +208,7 @@ fn spoiled(field: Field, value: F64) -> (Design, Start)? {
     :filter_capacity_grams => design.filter.capacity_grams = value
     :filter_trapped_share => design.filter.trapped_share = value
     :filter_rinse_liters => design.filter.rinse_liters = value
+    :filter_rinse_flow_m3h => design.filter.rinse_flow_m3h = value
     :panels_area_m2 => design.panels.area_m2 = value
     :panels_efficiency => design.panels.efficiency = value
     :panels_loss_watts_per_m2_kelvin => design.panels.loss_watts_per_m2_kelvin = value

@@ -161,7 +161,9 @@ fn Plain.step(edit self, seconds: Int, weather: Weather, settings: Settings) {
   grams_per_liter = @in_water_grams / liters
   @in_filter_grams += trapped * grams_per_liter
   if valve == :rinse {
-    @in_filter_grams /= F64(20.0).pow(wasted / @design.filter.rinse_liters)
+    (flow, needed) = (pumped * 3.6 / time, @design.filter.rinse_flow_m3h)
+    cleaning = if flow < needed { wasted * flow * flow / (needed * needed) } else { wasted }
+    @in_filter_grams /= F64(20.0).pow(cleaning / @design.filter.rinse_liters)
   }
 
   @in_water_grams += weather.dust_mg_per_m2_hour * area * time / 3.6e6
@@ -243,6 +245,7 @@ const hotel = Design {
     capacity_grams: 450.0,
     trapped_share: 0.55,
     rinse_liters: 700.0,
+    rinse_flow_m3h: 9.0,
   },
   panels: Panels {
     area_m2: 45.0,

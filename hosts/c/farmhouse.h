@@ -10,7 +10,8 @@ static const pool_Design farmhouse = {
   .basin = {.surface_m2 = 32, .rim_mm = 1500, .skimmer_mm = 1320, .wall_intake_mm = 1000, .refill_mm = 1350},
   .pump = {.shutoff_kpa = 160, .shutoff_watts = 500, .max_flow_m3h = 20, .max_flow_watts = 900, .fixed_watts = 40},
   .pipes_kpa = 60,
-  .filter = {.clean_kpa = 30, .full_kpa = 100, .capacity_grams = 200, .trapped_share = 0.8, .rinse_liters = 400},
+  .filter = {.clean_kpa = 30, .full_kpa = 100, .capacity_grams = 200, .trapped_share = 0.8, .rinse_liters = 400,
+             .rinse_flow_m3h = 8},
   .panels = {.area_m2 = 20, .efficiency = 0.8, .loss_watts_per_m2_kelvin = 18, .pipes_kpa = 30, .height_m = 4},
   .tap_liters_per_minute = 15,
   .tap_celsius = 18,

@@ -119,22 +119,22 @@ static void test_a_larger_error_is_refused_with_the_accepted_range(void) {
 
 static void test_a_number_past_the_last_field_is_unknown(void) {
   EXPECT(is_text(pool_Field_label(0), "surface_m2") && is_text(pool_Field_label(35), "filter_valve"));
-  EXPECT(is_text(pool_Field_label(38), "unknown") && is_text(pool_Field_label(255), "unknown"));
+  EXPECT(is_text(pool_Field_label(39), "unknown") && is_text(pool_Field_label(255), "unknown"));
 }
 
 static void test_every_number_has_a_label(void) {
-  const char *names[38] = {
+  const char *names[39] = {
     "surface_m2", "rim_mm", "skimmer_mm", "wall_intake_mm", "refill_mm", "start_liters", "start_celsius",
     "shutoff_kpa", "shutoff_watts", "max_flow_m3h", "max_flow_watts", "pipes_kpa", "filter_clean_kpa",
     "filter_full_kpa", "filter_capacity_grams", "filter_trapped_share", "filter_rinse_liters", "panels_area_m2",
     "panels_efficiency", "panels_loss_watts_per_m2_kelvin", "panels_pipes_kpa", "panels_height_m",
     "dust_in_water_grams", "dust_in_filter_grams", "tap_liters_per_minute", "tap_celsius", "seconds", "air_celsius",
     "humidity_percent", "wind_m_per_second", "sun_watts_per_m2", "rain_mm_per_hour", "dust_mg_per_m2_hour",
-    "electricity_per_kwh", "water_per_m3", "filter_valve", "speed_percent", "fixed_watts",
+    "electricity_per_kwh", "water_per_m3", "filter_valve", "speed_percent", "fixed_watts", "filter_rinse_flow_m3h",
   };
 
   for (int64_t number = -70000; number <= 70000; number++) {
-    EXPECT(is_text(pool_Field_label(number), number >= 0 && number < 38 ? names[number] : "unknown"));
+    EXPECT(is_text(pool_Field_label(number), number >= 0 && number < 39 ? names[number] : "unknown"));
   }
 
   // Cut to 32 bits, the first two would be field 0.
@@ -256,6 +256,36 @@ static void test_the_fixed_power_is_at_most_the_lesser_power(void) {
   EXPECT(is_range(refusal_of(&design), pool_Field_fixed_watts, 0, 450));
 }
 
+static void expect_rinse(const pool_Design *design, int64_t speed_percent, int64_t liters, double grams_left) {
+  pool_Start clogged = first_of_may;
+  clogged.dust.in_filter_grams = 200;
+  pool_Pool pool = new_pool(design, &clogged);
+  pool_Controls rinsing = filtering_at(speed_percent);
+  rinsing.filter_valve = pool_FilterValve_rinse;
+  pool_Report report = run(&pool, 180, still, rinsing);
+  EXPECT(report.ledger.waste == liters && rounds_to(report.dust.in_filter_grams, grams_left, 0.1));
+}
+
+static void test_a_slow_rinse_cleans_badly(void) {
+  pool_Design easy = farmhouse;
+  easy.filter.rinse_flow_m3h = 0;
+  expect_rinse(&farmhouse, 50, 159, 165.7);
+  expect_rinse(&easy, 50, 189, 48.6);
+  expect_rinse(&farmhouse, 100, 523, 4.0);
+}
+
+static void test_a_bad_needed_flow_is_refused(void) {
+  const double bad_flows[] = {-0.01, 1000.01, NAN};
+  pool_Design design = farmhouse;
+  for (int i = 0; i < 3; i++) {
+    design.filter.rinse_flow_m3h = bad_flows[i];
+    EXPECT(is_range(refusal_of(&design), pool_Field_filter_rinse_flow_m3h, 0, 1000));
+  }
+
+  design.filter.rinse_flow_m3h = 1000;
+  new_pool(&design, &first_of_may);
+}
+
 static void test_an_empty_design_is_refused(void) {
   EXPECT(pool_Pool_new(&(pool_Design){0}, &first_of_may).kind == pool_PoolOrOutOfRange_failed);
 }
@@ -307,6 +337,8 @@ int main(void) {
   test_a_slow_pump_may_not_reach_the_roof();
   test_a_bad_speed_is_refused_even_with_the_pump_off();
   test_the_fixed_power_is_at_most_the_lesser_power();
+  test_a_slow_rinse_cleans_badly();
+  test_a_bad_needed_flow_is_refused();
   test_an_empty_design_is_refused();
   test_a_restarted_daemon_resumes_from_a_report();
   test_the_largest_pool_for_the_longest_time();
