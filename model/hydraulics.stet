@@ -42,6 +42,8 @@ pub type Speed = Int where min_speed <= it <= full_speed
 
 // Returns the pump's curve at that speed, by the affinity laws.
 pub fn Pump.at_speed(self, speed: Speed) -> Pump {
+  claim if @is_valid() { result.is_bounded() }
+
   // Taking the fixed power out and adding it back could round the data sheet's own figures.
   if speed == full_speed { return self }
 
@@ -115,13 +117,18 @@ spec fn Circuit.is_bounded(self) -> Bool {
   0.0 <= @pipes_kpa <= 2001.0 and 0.0 <= @filter_kpa <= 1e15 and 0.0 <= @lift_kpa <= 1000.0
 }
 
+// These take in any valid pump at any speed.
+spec fn Pump.is_bounded(self) -> Bool {
+  0.03 <= @shutoff_kpa <= 1000.0 and 0.01 <= @max_flow_m3h <= 1000.0
+}
+
 // A thousandth of a pascal.
 const negligible_kpa = 1e-6
 
 // Returns 0 if the pump can't lift the water as high as the circuit goes.
 pub fn Pump.flow_through(self, circuit: Circuit) -> F64 {
   spec can_lift =
-    @is_valid() and circuit.is_bounded() and @shutoff_kpa - circuit.lift_kpa >= negligible_kpa
+    @is_bounded() and circuit.is_bounded() and @shutoff_kpa - circuit.lift_kpa >= negligible_kpa
   claim if can_lift {
     result > 0.0 and (@kpa_at(result) - circuit.kpa_at(result)).abs() <= negligible_kpa
   } by {
@@ -139,7 +146,7 @@ pub fn Pump.flow_through(self, circuit: Circuit) -> F64 {
 // Solves a x² + b x = c. The usual formula would lose its digits when a clogged filter makes b
 // large.
 fn positive_root(a: F64, b: F64, c: F64) -> F64 {
-  claim if 1e-7 <= a <= 1e6 and 0.0 <= b <= 1e15 and 1e-6 <= c <= 1001.0 {
+  claim if 1e-8 <= a <= 1e8 and 0.0 <= b <= 1e15 and 1e-6 <= c <= 1001.0 {
     0.0 < result <= 1e6 and (a * result * result + b * result - c).abs() <= 1e-9
   }
 
@@ -152,7 +159,7 @@ proof fn root_balances_pressures(pump: Pump, circuit: Circuit, flow: F64) {
   spec squared = (droop + friction) * flow * flow
   spec linear = circuit.filter_kpa / 10.0 * flow
 
-  require pump.is_valid(), circuit.is_bounded(), 0.0 < flow <= 1e6
+  require pump.is_bounded(), circuit.is_bounded(), 0.0 < flow <= 1e6
   require (squared + linear - (pump.shutoff_kpa - circuit.lift_kpa)).abs() <= 1e-9
 
   claim (pump.kpa_at(flow) - circuit.kpa_at(flow)).abs() <= negligible_kpa
