@@ -64,3 +64,18 @@ spec fn Pool.route(self) -> Circuit {
     lift_kpa: if passes_roof { panels.height_m * 9.81 } else { 0.0 },
   }
 }
+
+// A call that leaves the speed out does just what one at full speed does.
+pub fn no_speed_is_full_speed(
+  pool: Pool,
+  seconds: Int,
+  weather: Weather,
+  tariff: Tariff,
+  controls: Controls,
+) -> ProofOnly<Bool> {
+  claim result
+
+  real = pool.outcome(seconds, weather, tariff, Controls { ..controls, speed_percent: 0 })
+  twin = pool.outcome(seconds, weather, tariff, Controls { ..controls, speed_percent: 100 })
+  proof_only(identical(real, twin))
+}

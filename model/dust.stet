@@ -68,6 +68,9 @@ pub fn Dust.trap(edit self, filter: Filter, liters: F64, pool_liters: Size) {
 
 // How well a liter rinses at this flow, where 1 is as well as it can.
 fn Filter.rinse_strength(self, flow_m3h: F64) -> F64 {
+  // No liter rinses better than in a good rinse, or puts dust back.
+  claim if @is_valid() and flow_m3h >= 0.0 { 0.0 <= result <= 1.0 }
+
   if flow_m3h >= @rinse_flow_m3h { return 1.0 }
   share = flow_m3h / @rinse_flow_m3h
   share * share

@@ -44,6 +44,12 @@ pub type Speed = Int where min_speed <= it <= full_speed
 pub fn Pump.at_speed(self, speed: Speed) -> Pump {
   claim if @is_valid() { result.is_bounded() }
 
+  // Slowing the pump never saves any of its fixed power, and never costs more, beyond rounding.
+  claim if @is_valid() {
+    @fixed_watts <= result.shutoff_watts <= @shutoff_watts + 1e-9
+      and @fixed_watts <= result.max_flow_watts <= @max_flow_watts + 1e-9
+  }
+
   // Taking the fixed power out and adding it back could round the data sheet's own figures.
   if speed == full_speed { return self }
 

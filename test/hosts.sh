@@ -15,6 +15,9 @@ compile() {
 compile tests
 dist/tests
 
+compile old_daemon
+dist/old_daemon | diff hosts/c/old_daemon.txt -
+
 compile season
 dist/season | diff hosts/c/season.txt -
 
