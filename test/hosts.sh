@@ -63,7 +63,14 @@ season_with 's/surface_m2 = 32/surface_m2 = 12/; s/1400 \* 32/1350 * 12/; s/1500
 season_with 's/1400/1000/; s/per_minute = 15/per_minute = 0/' 10-18 |
   grep -qx '  The pump ran dry for 73440 minutes, and was blocked for 0\.'
 
-# It can't lift water 17 m, so it's blocked whenever the roof is opened, which is most of that time.
-season_with 's/height_m = 4/height_m = 17/' 10-18 |
-  awk '/^  The pump ran dry for 0 minutes, and was blocked for / { is_right = $NF + 0 > 36720 && $NF + 0 <= 73440 }
-       END { exit !is_right }'
+# It can't lift water 17 m, so the roof stays shut and the filtering goes on.
+season_with 's/height_m = 4/height_m = 17/' 10-18 >dist/high_roof.txt
+test "$(awk 'NR == 3 { print $2, $3, $5 }' dist/high_roof.txt)" = '147 40 852'
+test "$(sed 1,3d dist/high_roof.txt)" = '  The pump was too slow for the roof during 1220 hours of useful sun.'
+
+season_with 's/height_m = 4/height_m = 13.51/' 10-18 |
+  grep -qx '  The pump was too slow for the roof during 1 hour of useful sun\.'
+
+# A pump that's dry all season isn't called too slow as well.
+test "$(season_with 's/1400/1000/; s/per_minute = 15/per_minute = 0/; s/height_m = 4/height_m = 17/' 10-18 | sed 1,3d)" = \
+  '  The pump ran dry for 73440 minutes, and was blocked for 0.'

@@ -55,6 +55,7 @@ typedef struct {
   bool is_rinse_counted;
   int rinses;
   bool is_filling;
+  int seconds_too_slow_for_roof;
 } Daemon;
 
 static bool is_roof_worth_it(const pool_Weather *weather, double pool_celsius) {
@@ -62,6 +63,9 @@ static bool is_roof_worth_it(const pool_Weather *weather, double pool_celsius) {
                         farmhouse.panels.loss_watts_per_m2_kelvin * (pool_celsius - weather->air_celsius);
   return pool_celsius < 30 && watts_per_m2 > 100;
 }
+
+// A trickle over the roof would all but stop the filtering.
+static bool is_enough_for_roof(double roof_m3h, double direct_m3h) { return roof_m3h >= direct_m3h / 4; }
 
 static bool has_room_for_a_minute_of_tap(const pool_Report *last) {
   return last->liters + farmhouse.tap_liters_per_minute <= farmhouse.basin.rim_mm * farmhouse.basin.surface_m2;
@@ -98,13 +102,13 @@ static void decide(Daemon *daemon, int hour, const pool_Report *last) {
   }
 }
 
-static pool_Controls controls_of(const Daemon *daemon, int hour, const pool_Weather *weather, const pool_Report *last) {
+// The roof is left shut here, since opening it takes a look at the flow.
+static pool_Controls controls_of(const Daemon *daemon, int hour) {
   bool is_due = daemon->timer.is_on[hour], is_rinsing = daemon->rinse_seconds_left > 0;
   return (pool_Controls){
     .pump_on = is_due || is_rinsing,
     .intakes = {.skimmer = true},
     .filter_valve = is_rinsing ? pool_FilterValve_rinse : pool_FilterValve_filter,
-    .roof_open = is_roof_worth_it(weather, last->celsius),
     .tap_open = daemon->is_filling,
   };
 }
@@ -124,6 +128,12 @@ static pool_Report advance(pool_Pool *pool, int seconds, const pool_Weather *wea
   return result.ok;
 }
 
+// The flow that these controls would give now, with the roof valve set that way. No time passes.
+static double flow_m3h(pool_Pool *pool, pool_Controls controls, bool roof_open) {
+  controls.roof_open = roof_open;
+  return advance(pool, 0, &(pool_Weather){0}, &(pool_Tariff){0}, &controls).pump.flow_m3h;
+}
+
 // Runs the pool for a minute as the daemon would, and brings the report up to date.
 static void run_minute(pool_Pool *pool, Daemon *daemon, int day, int minute, pool_Report *report) {
   int hour = minute / 60, seconds_left = MINUTE;
@@ -133,7 +143,7 @@ static void run_minute(pool_Pool *pool, Daemon *daemon, int day, int minute, poo
 
   for (; seconds_left > 0 && daemon->rinse_seconds_left > 0; seconds_left--) {
     // A call of no seconds gives the rinse's flow before any water goes.
-    pool_Controls rinsing = controls_of(daemon, hour, &weather, report);
+    pool_Controls rinsing = controls_of(daemon, hour);
     pool_Report before = advance(pool, 0, &weather, &tariff, &rinsing);
     if (!can_spare_a_second(&before)) {
       // The refill doesn't wait for the warning, since a low mark may not have been reached.
@@ -150,7 +160,16 @@ static void run_minute(pool_Pool *pool, Daemon *daemon, int day, int minute, poo
     }
   }
 
-  pool_Controls controls = controls_of(daemon, hour, &weather, report);
+  pool_Controls controls = controls_of(daemon, hour);
+  if (controls.pump_on && is_roof_worth_it(&weather, report->celsius)) {
+    // A dry pump isn't too slow. Its roof stays shut, or it might be blocked as soon as it primes.
+    double direct_m3h = flow_m3h(pool, controls, false);
+    if (direct_m3h > 0) {
+      controls.roof_open = is_enough_for_roof(flow_m3h(pool, controls, true), direct_m3h);
+      if (!controls.roof_open) daemon->seconds_too_slow_for_roof += seconds_left;
+    }
+  }
+
   *report = advance(pool, seconds_left, &weather, &tariff, &controls);
 }
 
@@ -159,6 +178,11 @@ static void print_pump_trouble(pool_PumpTime time) {
   if (time.no_suction_seconds == 0 && time.blocked_seconds == 0) return;
   printf("  The pump ran dry for %.0f minutes, and was blocked for %.0f.\n", ceil(time.no_suction_seconds / 60.0),
          ceil(time.blocked_seconds / 60.0));
+}
+
+static void print_missed_sun(int hours) {
+  if (hours == 0) return;
+  printf("  The pump was too slow for the roof during %d hour%s of useful sun.\n", hours, hours == 1 ? "" : "s");
 }
 
 static void try_timer(const char *name, Timer timer) {
@@ -184,6 +208,7 @@ static void try_timer(const char *name, Timer timer) {
          celsius_total / SEASON_DAYS, report.cost.kwh, report.cost.electricity / 100.0, daemon.rinses,
          (long long)report.ledger.tap, report.cost.water / 100.0);
   print_pump_trouble(report.pump_time);
+  print_missed_sun(daemon.seconds_too_slow_for_roof / HOUR);
   pool_drop_Pool(&made.ok);
 }
 

@@ -17,7 +17,7 @@ enum { ENOUGH_LITERS = 8 };
 
 // What has been seen of the season so far.
 static struct Seen {
-  int64_t seconds, seconds_unrinsed;
+  int64_t seconds, seconds_unrinsed, seconds_of_missed_sun;
   // These are of the rinse that's under way.
   int64_t rinse_seconds, rinse_liters;
   int rinses;
@@ -55,8 +55,28 @@ static void watch_rinse(int64_t seconds, bool is_rinsing, const pool_Report *bef
   if (now->liters > before->liters) seen.awaits_refill = false;
 }
 
+static bool is_roof_worth_it(const pool_Weather *weather, double pool_celsius);
+
+// It tries both ways on a copy of the pool, as that is at the start of the call.
+static void watch_roof(pool_Pool pool, int64_t seconds, const pool_Weather *weather, const pool_Controls *controls) {
+  pool_Controls shut = *controls, open = *controls;
+  shut.roof_open = false;
+  open.roof_open = true;
+  pool_Report direct = pool_Pool_advance(&pool, 0, weather, &(pool_Tariff){0}, &shut).ok;
+  pool_Report by_roof = pool_Pool_advance(&pool, 0, weather, &(pool_Tariff){0}, &open).ok;
+
+  bool is_wanted = direct.pump.state == pool_PumpState_pumping && is_roof_worth_it(weather, direct.celsius);
+  expect(controls->roof_open == (is_wanted && 4 * by_roof.pump.flow_m3h >= direct.pump.flow_m3h),
+         "the roof wasn't open just when the sun and the flow were enough");
+  if (is_wanted && !controls->roof_open) seen.seconds_of_missed_sun += seconds;
+}
+
 static pool_ReportOrOutOfRange watched_advance(pool_Pool *pool, int64_t seconds, const pool_Weather *weather,
                                                const pool_Tariff *tariff, const pool_Controls *controls) {
+  if (seconds > 0 && controls->pump_on && controls->filter_valve == pool_FilterValve_filter) {
+    watch_roof(*pool, seconds, weather, controls);
+  }
+
   pool_Report before = pool_Pool_report(pool);
   pool_ReportOrOutOfRange result = pool_Pool_advance(pool, seconds, weather, tariff, controls);
   expect(result.kind == pool_ReportOrOutOfRange_ok, "a call was refused");
@@ -68,6 +88,7 @@ static pool_ReportOrOutOfRange watched_advance(pool_Pool *pool, int64_t seconds,
          "tap water went over the rim");
   expect(seen.seconds_unrinsed < 2 * DAY || !can_ever_rinse(), "a full filter wasn't rinsed for two days");
   expect(now.pump_time.no_suction_seconds == 0, "the pump ran dry");
+  expect(now.pump_time.blocked_seconds == 0, "the pump ran blocked");
   expect(now.level_mm >= farmhouse.basin.skimmer_mm, "the skimmer was uncovered");
   if (seconds > 0) {
     watch_rinse(seconds, controls->pump_on && controls->filter_valve == pool_FilterValve_rinse, &before, &now);
@@ -88,9 +109,12 @@ static void watch_season(const char *timer) {
   fflush(stdout);
   rewind(row);
 
-  int rinses;
-  expect(fscanf(row, "%*s %*d %*d %*f %*f %*f %d", &rinses) == 1 && rinses == seen.rinses,
+  int rinses, hours = 0;
+  expect(fscanf(row, "%*s %*d %*d %*f %*f %*f %d %*d %*f", &rinses) == 1 && rinses == seen.rinses,
          "the row doesn't count once each rinse that sent water to waste");
+  bool has_line = fscanf(row, " The pump was too slow for the roof during %d", &hours) == 1;
+  expect(has_line == (seen.seconds_of_missed_sun >= HOUR) && hours == seen.seconds_of_missed_sun / HOUR,
+         "the hours when the pump was too slow for the roof are wrong");
   expect(seen.seconds == SEASON_DAYS * DAY, "time was lost or run twice");
   fclose(row);
 }
@@ -162,6 +186,17 @@ static void test_drawn_tight_pools(void) {
   }
 }
 
+// As the filter clogs, the first three miss just under an hour of sun, just over, and over half of it. The fourth only
+// ever gets a trickle, and the last is out of reach.
+static void test_high_roofs(void) {
+  const double heights_m[] = {13.508, 13.51, 14, 16.3, 17};
+  for (size_t i = 0; i < sizeof heights_m / sizeof *heights_m; i++) {
+    use_farmhouse_with(32, 1350);
+    farmhouse.panels.height_m = heights_m[i];
+    watch_season("10-18");
+  }
+}
+
 int main(void) {
   srand48(1);
   test_drawn_pools();
@@ -170,4 +205,5 @@ int main(void) {
   test_farmhouse_with(6, 1350);
   test_farmhouse_with(32, 1330);
   test_farmhouse_with(32, 1321);
+  test_high_roofs();
 }
