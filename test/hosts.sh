@@ -25,10 +25,32 @@ dist/season | diff hosts/c/season.txt -
 dist/season 0-0 | awk 'NR == 3 { exit !($5 == 0 && $6 == 0 && $7 == 0) } END { if (NR != 3) exit 1 }'
 test "$(dist/season 22-6 | cut -c13-)" = "$(dist/season 0-6,22-24 | cut -c13-)"
 
-for timer in '' 3- 3-25 24-2 -1-4 3-4, 3-4x; do
+# Prints a timer's clear and warm days, kWh, euros, rinses and tap liters, and any hours that were too slow for the roof.
+figures() {
+  dist/season "$1" | awk 'NR == 3 { printf "%s %s %s %s %s %s", $2, $3, $5, $6, $7, $8 } NR > 3 { printf " %s", $10 }'
+}
+
+test "$(figures 10-18@100)" = '141 109 797 131.30 7 37365'
+test "$(figures 10-18@70)" = '132 109 286 47.12 7 37395'
+test "$(figures 10-18@50)" = '133 41 143 23.61 7 26670 1220'
+test "$(figures 0-7@50,10-18@70)" = '141 108 411 58.37 7 37200'
+test "$(figures 0-24@40,10-18@70)" = '143 108 478 71.55 7 37170 466'
+test "$(figures 10-18@70,0-24@40)" = '143 108 478 71.55 7 37170 466'
+
+# A speed lasts past midnight, and doesn't carry over to the next span.
+test "$(figures 22-6@20,12-14)" = "$(figures 12-14@100,0-6@20,22-24@020)"
+
+# The heading and the rows are as long as each other, however long a timer is.
+dist/season 14-15 0-1@20,1-2@30,2-3@40,3-4@50,4-5@60,14-18@70 10-18@70 |
+  awk 'NR == 2 { width = length } NR > 1 && length == width { rows++ } END { exit rows != 4 }'
+
+for timer in '' 3- 3-25 24-2 -1-4 3-4, 3-4x 10-18@19 10-18@101 10-18@0 10-18@ 10-18@70.5 10-18@70@80 @70 \
+  10-18@+70 10-18@-70 '10-18@ 70' 10-18@0x46 10-18@,3-4 10-18@70, 10-18@4294967366 10-18@18446744073709551686; do
   status=0
-  dist/season "$timer" 2>/dev/null || status=$?
+  dist/season 14-15 "$timer" >dist/table.txt 2>dist/refusal.txt || status=$?
   test "$status" = 2
+  test ! -s dist/table.txt
+  grep -q 'as in 0-7@50,10-18@70' dist/refusal.txt
 done
 
 compile season_tests

@@ -2,16 +2,20 @@
 //
 //     season                  compares a few timers
 //     season 11-16 4-7,12-15  compares yours, each a list of the hours when the pump is on
+//     season 0-7@50,10-18@70  runs the pump at 50% and then at 70% of its full speed
 //
 // It plays the daemon's part: each minute it reads the weather and the tariff, sets the valves and
 // the pump from the last report, and tells the library. During a rinse, it looks at the level every second.
+#include <ctype.h>
 #include <math.h>
 #include <stdio.h>
 #include <stdlib.h>
+#include <string.h>
 
 #include "farmhouse.h"
 
 enum { SEASON_DAYS = 153, RINSE_SECONDS = 3 * MINUTE, SWIM_HOUR = 17, WARM_CELSIUS = 26 };
+enum { MIN_SPEED = 20, FULL_SPEED = 100 };
 
 // ---- The summer. Replace this part with your own records. ----
 
@@ -46,7 +50,7 @@ static pool_Tariff tariff_at(int day, int hour) {
 // ---- The daemon ----
 
 typedef struct {
-  bool is_on[24];
+  int speed[24];  // For each hour, in percent. It's 0 while the pump is off.
 } Timer;
 
 typedef struct {
@@ -94,7 +98,7 @@ static bool can_spare_a_second(const pool_Report *rinsing) {
 
 // Decides, at the start of a minute, whether to refill and whether to begin a rinse.
 static void decide(Daemon *daemon, int hour, const pool_Report *last) {
-  bool is_due = daemon->timer.is_on[hour];
+  bool is_due = daemon->timer.speed[hour] > 0;
   daemon->is_filling = should_fill(daemon->is_filling, last);
   if (is_due && last->warnings.rinse_filter && !daemon->is_filling && daemon->rinse_seconds_left == 0) {
     daemon->rinse_seconds_left = RINSE_SECONDS;
@@ -104,12 +108,13 @@ static void decide(Daemon *daemon, int hour, const pool_Report *last) {
 
 // The roof is left shut here, since opening it takes a look at the flow.
 static pool_Controls controls_of(const Daemon *daemon, int hour) {
-  bool is_due = daemon->timer.is_on[hour], is_rinsing = daemon->rinse_seconds_left > 0;
+  bool is_due = daemon->timer.speed[hour] > 0, is_rinsing = daemon->rinse_seconds_left > 0;
   return (pool_Controls){
     .pump_on = is_due || is_rinsing,
     .intakes = {.skimmer = true},
     .filter_valve = is_rinsing ? pool_FilterValve_rinse : pool_FilterValve_filter,
     .tap_open = daemon->is_filling,
+    .speed_percent = is_rinsing ? FULL_SPEED : daemon->timer.speed[hour],
   };
 }
 
@@ -185,7 +190,7 @@ static void print_missed_sun(int hours) {
   printf("  The pump was too slow for the roof during %d hour%s of useful sun.\n", hours, hours == 1 ? "" : "s");
 }
 
-static void try_timer(const char *name, Timer timer) {
+static void try_timer(const char *name, int name_width, Timer timer) {
   pool_PoolOrOutOfRange made = pool_Pool_new(&farmhouse, &first_of_may);
   if (made.kind == pool_PoolOrOutOfRange_failed) refused(made.failed);
 
@@ -204,12 +209,24 @@ static void try_timer(const char *name, Timer timer) {
     }
   }
 
-  printf("%-12s %6d %6d %7.1f %6.0f %7.2f %7d %7lld %7.2f\n", name, clear_days, warm_days,
+  printf("%-*s %6d %6d %7.1f %6.0f %7.2f %7d %7lld %7.2f\n", name_width, name, clear_days, warm_days,
          celsius_total / SEASON_DAYS, report.cost.kwh, report.cost.electricity / 100.0, daemon.rinses,
          (long long)report.ledger.tap, report.cost.water / 100.0);
   print_pump_trouble(report.pump_time);
   print_missed_sun(daemon.seconds_too_slow_for_roof / HOUR);
   pool_drop_Pool(&made.ok);
+}
+
+// Reads the speed that may end a span, and moves past it. Returns 0 if it's mistyped.
+static int read_speed(const char **rest) {
+  if (**rest != '@') return FULL_SPEED;
+  const char *digits = *rest + 1;
+  if (!isdigit((unsigned char)*digits)) return 0;  // strtol would take a space or a sign.
+
+  char *end;
+  long speed = strtol(digits, &end, 10);
+  *rest = end;
+  return speed >= MIN_SPEED && speed <= FULL_SPEED ? (int)speed : 0;
 }
 
 static Timer read_timer(const char *text) {
@@ -218,29 +235,43 @@ static Timer read_timer(const char *text) {
     int from, to, size;
     if (sscanf(rest, "%2d-%2d%n", &from, &to, &size) != 2 || from < 0 || from > 23 || to < 0 || to > 24) break;
 
-    // A span such as 22-6 runs past midnight.
-    for (int hour = from; hour < (to < from ? to + 24 : to); hour++) timer.is_on[hour % 24] = true;
     rest += size;
+    int speed = read_speed(&rest);
+    if (speed == 0) break;
+
+    // A span such as 22-6 runs past midnight. Where spans overlap, the fastest wins.
+    for (int hour = from; hour < (to < from ? to + 24 : to); hour++) {
+      if (speed > timer.speed[hour % 24]) timer.speed[hour % 24] = speed;
+    }
+
     if (*rest == '\0') return timer;
     if (*rest != ',') break;
   }
 
-  fprintf(stderr, "season: \"%s\" isn't a timer. Write hours from 0 to 24, as in 11-16 or 4-7,12-15.\n", text);
+  fprintf(stderr,
+          "season: \"%s\" isn't a timer. Write hours from 0 to 24, as in 11-16 or 4-7,12-15. "
+          "A span may end in a speed from %d to %d, as in 0-7@50,10-18@70.\n",
+          text, MIN_SPEED, FULL_SPEED);
   exit(2);
 }
 
 int main(int argc, char **argv) {
-  static char *samples[] = {"0-24", "10-18", "0-8", "14-18", "4-8,14-18", "14-15"};
+  static char *samples[] = {"0-24", "10-18", "0-8", "14-18", "4-8,14-18", "14-15", "10-18@70", "0-7@50,10-18@70"};
   char **names = argc > 1 ? argv + 1 : samples;
   int count = argc > 1 ? argc - 1 : (int)(sizeof samples / sizeof *samples);
 
   // A mistyped timer is refused before anything is printed.
   for (int i = 0; i < count; i++) read_timer(names[i]);
 
+  int name_width = 12;
+  for (int i = 0; i < count; i++) {
+    if ((int)strlen(names[i]) > name_width) name_width = (int)strlen(names[i]);
+  }
+
   printf("Of %d days at %d:00, how many were clear, and how many were %d C or warmer:\n", SEASON_DAYS, SWIM_HOUR,
          WARM_CELSIUS);
-  printf("%-12s %6s %6s %7s %6s %7s %7s %7s %7s\n", "pump hours", "clear", "warm", "mean C", "kWh", "EUR", "rinses",
-         "tap L", "EUR");
-  for (int i = 0; i < count; i++) try_timer(names[i], read_timer(names[i]));
+  printf("%-*s %6s %6s %7s %6s %7s %7s %7s %7s\n", name_width, "pump hours", "clear", "warm", "mean C", "kWh", "EUR",
+         "rinses", "tap L", "EUR");
+  for (int i = 0; i < count; i++) try_timer(names[i], name_width, read_timer(names[i]));
   return 0;
 }

@@ -90,6 +90,7 @@ static pool_ReportOrOutOfRange watched_advance(pool_Pool *pool, int64_t seconds,
   expect(now.pump_time.no_suction_seconds == 0, "the pump ran dry");
   expect(now.pump_time.blocked_seconds == 0, "the pump ran blocked");
   expect(now.level_mm >= farmhouse.basin.skimmer_mm, "the skimmer was uncovered");
+  expect(controls->filter_valve != pool_FilterValve_rinse || controls->speed_percent == 100, "a rinse was slowed");
   if (seconds > 0) {
     watch_rinse(seconds, controls->pump_on && controls->filter_valve == pool_FilterValve_rinse, &before, &now);
   }
@@ -105,7 +106,7 @@ static void watch_season(const char *timer) {
   FILE *row = tmpfile();
   expect(row && dup2(fileno(row), STDOUT_FILENO) >= 0, "the row couldn't be captured");
   seen = (struct Seen){0};
-  try_timer(timer, read_timer(timer));
+  try_timer(timer, 0, read_timer(timer));
   fflush(stdout);
   rewind(row);
 
@@ -197,6 +198,22 @@ static void test_high_roofs(void) {
   }
 }
 
+// Every other pool is tight. Each runs at one speed all day, and may run at another in the sun.
+static void test_drawn_speeds(void) {
+  for (int i = 0; i < 24; i++) {
+    if (i % 2) draw_tight_pool(12, draw(1, 25), 150);
+    else draw_pool(150);
+    farmhouse.pump.fixed_watts = draw(0, 500);
+    farmhouse.filter.rinse_flow_m3h = draw(0, 8);
+    farmhouse.panels.height_m = draw(0, 12);
+
+    char timer[32];
+    int slow = draw(20, 70), fast = draw(20, 100);
+    snprintf(timer, sizeof timer, "0-24@%d,11-16@%d", slow, fast);
+    watch_season(timer);
+  }
+}
+
 int main(void) {
   srand48(1);
   test_drawn_pools();
@@ -206,4 +223,5 @@ int main(void) {
   test_farmhouse_with(32, 1330);
   test_farmhouse_with(32, 1321);
   test_high_roofs();
+  test_drawn_speeds();
 }
