@@ -15,7 +15,23 @@ Each argument is a timer, which is run minute by minute through a made-up summer
     0-8             143     40    23.7    852   76.70       7   26550   47.79
     4-8,14-18       142     86    25.9    823   91.08       7   32850   59.13
 
-Put your own pool in hosts/c/farmhouse.h, and your own weather and prices in hosts/c/season.c. A rinse lasts three minutes, or ends sooner if it would uncover the skimmer. If your pump runs dry or is blocked, a line under that timer says for how long.
+Put your own pool in hosts/c/farmhouse.h, and your own weather and prices in hosts/c/season.c. A rinse lasts three minutes, or ends sooner if it would uncover the skimmer. If your pump runs dry, a line under that timer says for how long.
+
+## Try a speed
+End a span with `@` and a speed from 20 to 100%. Without one it's 100, and where spans overlap, the fastest wins.
+
+    dist/season 10-18 10-18@70 0-7@50,10-18@70 10-18@50
+
+    pump hours       clear   warm  mean C    kWh     EUR  rinses   tap L     EUR
+    10-18              141    109    27.4    797  131.30       7   37365   67.26
+    10-18@70           132    109    27.3    286   47.12       7   37395   67.31
+    0-7@50,10-18@70    141    108    27.3    411   58.37       7   37200   66.96
+    10-18@50           133     41    23.7    143   23.61       7   26670   48.01
+      The pump was too slow for the roof during 1220 hours of useful sun.
+
+At 70%, the same hours cost EUR 47.12 in place of 131.30, and lose 9 clear days. Adding the cheap night hours at 50% wins those back, and still saves over half. But 50% by day is too slow for the roof, so the pool stays cool: `season` only opens the roof if that leaves at least a quarter of the flow. It always rinses at full speed.
+
+For your own pool, set two more numbers in farmhouse.h. The pump's `fixed_watts` is the part of its power that doesn't fall with speed. The filter's `rinse_flow_m3h` is the flow that a good rinse needs, and at half of that, a liter cleans a quarter as well.
 
 ## Call it
 Save this as hosts/c/mine.c, and compile it as season.c is. dist/c/pool.h describes the fields.
@@ -39,6 +55,8 @@ int main(void) {
 }
 ```
 
+To slow the pump, add `.speed_percent = 70` to the controls. The library never changes a speed or a valve, so a pump that's too slow for an open roof is blocked. A call of 0 seconds shows the flow that you'd get. If `speed_percent`, `fixed_watts` and `rinse_flow_m3h` are left out of their initializers, they're 0, which means full speed, no fixed power, and a good rinse at any flow. So a daemon from before them needs only recompiling.
+
 The library allocates nothing, and uses no clock, file or thread. Use a pool from one thread at a time. To carry on after a restart, or to try a timer from today, make a new pool from a report's `liters`, `celsius` and `dust`. Its totals then begin at zero, and fractions of a liter are dropped. So keep one pool between calls: if it's made anew every minute, the farmhouse's level never falls. `new` refuses over 1,000 tonnes of dust, even from a report.
 
 It's a model for comparing timers, and hasn't been calibrated against a real pool. It leaves out chlorine, algae, swimmers, covers and ice, so "clear" only means free of dust.
@@ -50,10 +68,11 @@ These hold for every call that returns. The claims are in pool.stet, its parts b
 - **Water.** Every report's liters are exactly the start, plus rain and tap water, less evaporation, waste and overflow. The level stays between the floor and the rim. Each step counts all the rain that falls and all that an open tap gives. A pump that's rinsing or draining sends its whole flow to waste, until it loses suction. Fractions of a liter are carried forward, to within a hundredth of a milliliter a step.
 - **Suction.** A pump that's on is reported as dry exactly when no open intake is under water, and then has no flow. Water only goes to waste when the pump is told to send it there, and every such liter leaves through an open intake that's under water. Each second that the pump is on is counted as pumping, dry or blocked, by its state at the start of that step. A call with no time spent pumping moves nothing to waste, and nothing into or out of the filter.
 - **Panels.** If the valves send no water to the roof, a call gives just the report that it would with the roof valve shut and any other panels. If the pump is off, dry or blocked for a whole call, the temperature, dust and liters end just as they would after the same steps with the pump off, the roof valve shut and any other panels. In a call where the flow starts or stops, that holds for each step without it.
-- **Flow.** While the pump is on and has suction, its pressure and power are on its curve at the reported flow. It takes all of its shutoff power when blocked, and half when dry. A closed valve, or a roof that's too high, blocks it. Otherwise its pressure is within a thousandth of a pascal of what the pipes, the filter and the roof need, as the valves are set. That last part leaves out a pump that reaches the roof with under a thousandth of a pascal to spare, and supposes that the filter holds from 0 to 100,000 tonnes of dust.
+- **Speed.** At full speed, the pump's curve is exactly the data sheet's. At a share s of that, the greatest flow is s times as much, the shutoff pressure s² times, and each power is the fixed power plus s³ times the rest. So neither power falls below the fixed power, or rises by more than a billionth of a watt. A speed of 0 gives exactly the report, and leaves exactly the pool, that 100 would.
+- **Flow.** While the pump is on and has suction, its pressure and power are on the curve for its speed, at the reported flow. It takes all of that curve's shutoff power when blocked, and half when dry. A closed valve, or a roof that's too high for that speed, blocks it. Otherwise its pressure is within a thousandth of a pascal of what the pipes, the filter and the roof need, as the valves are set. That last part leaves out a pump that reaches the roof with under a thousandth of a pascal to spare, and supposes that the filter holds from 0 to 100,000 tonnes of dust.
 - **Warnings.** The refill warning is on exactly when the level is below its mark, and so whenever any intake is dry. One call can bring both the warning and the loss of suction. The rinse warning is on exactly when the filter holds its capacity or more.
 - **Cost.** Each step counts the pump's power for the whole of that step, however the valves are set. No electricity is used while the pump is off, and no tap water while the tap is shut. Each joule and liter is charged at the price given in that call, and the totals are right to the nearest cent.
-- **Bad readings.** `advance` refuses exactly those times, readings, prices and valve positions that are out of range, including NaN, and then changes nothing. `new` refuses exactly those designs and starts that are out of range.
+- **Bad readings.** `advance` refuses exactly those times, readings, prices, speeds and valve positions that are out of range, including NaN, and then changes nothing. `new` refuses exactly those designs and starts that are out of range.
 - **A sensor's small errors.** Sunshine from -30 to 0 W/m² gives exactly the report, and leaves exactly the pool, that 0 would. Humidity from 100 to 105% does the same as 100.
 - **Labels.** `pool_Field_label` gives each field's name for its number, and "unknown" for any other 64-bit number.
 
@@ -68,6 +87,8 @@ These would abort the process:
 ## What's only tested
 How much dust falls, is trapped or is rinsed out, how much heat is gained or lost, how much water evaporates, and how clear the water is, are only tested. So are the field and range that a refusal gives, and that the dust never goes below zero.
 
-tests/plain_pool.tests compares the dust, heat, liters and electricity with a separate plain model, under all 320 settings of the pump and valves, for two pools at four levels in five kinds of weather. That model uses the same textbook formulas, so it catches slips in the code, and not in the physics. Other tests use figures worked out by hand, and run pools at the ends of every range.
+tests/plain_pool.tests compares the dust, heat, liters and electricity with a separate plain model, under all 320 settings of the pump and valves, for two pools at four levels in five kinds of weather. It also compares both pools at every speed, in each position of the filter valve. That model uses the same textbook formulas, so it catches slips in the code, and not in the physics. Other tests use figures worked out by hand, and run pools at the ends of every range.
 
-The C programs are only tested too. test/hosts.sh builds and runs them, and needs farmhouse.h as it's committed. It also runs the season on 94 other pools, of which 52 can't spare a whole rinse at their refill mark. In those, no tap water may overflow, no pump may run dry, no rinse may end early with water to spare, and each has to be counted once. No full filter may wait two days, unless the pool holds under 8 liters above its skimmer. One more pool has a tap that falls behind on hot days. hosts/c/season.txt is the program's own output, so it only shows that something has changed.
+That a daemon from before speeds gets exactly its old reports is only tested. hosts/c/old_daemon.c has to print, to the last bit, what it did with the library of that time.
+
+The C programs are only tested too. test/hosts.sh builds and runs them, and needs farmhouse.h as it's committed. It also runs the season on 123 other pools, of which 64 can't spare a whole rinse at their refill mark, and 24 have timers with speeds. In those, no tap water may overflow, no pump may run dry or blocked, no rinse may be slowed or end early with water to spare, and each has to be counted once. The roof has to be open just when the sun and the flow are enough, and the hours that were too slow for it have to be right. No full filter may wait two days, unless the pool holds under 8 liters above its skimmer. One more pool has a tap that falls behind on hot days. hosts/c/season.txt is the program's own output, so it only shows that something has changed.
