@@ -30,12 +30,12 @@ figures() {
   dist/season "$1" | awk 'NR == 3 { printf "%s %s %s %s %s %s", $2, $3, $5, $6, $7, $8 } NR > 3 { printf " %s", $10 }'
 }
 
-test "$(figures 10-18@100)" = '141 109 797 131.30 7 37365'
-test "$(figures 10-18@70)" = '132 109 286 47.12 7 37395'
-test "$(figures 10-18@50)" = '133 41 143 23.61 7 26670 1220'
-test "$(figures 0-7@50,10-18@70)" = '141 108 411 58.37 7 37200'
-test "$(figures 0-24@40,10-18@70)" = '143 108 478 71.55 7 37170 466'
-test "$(figures 10-18@70,0-24@40)" = '143 108 478 71.55 7 37170 466'
+test "$(figures 10-18@100)" = '141 108 797 131.30 7 38100'
+test "$(figures 10-18@70)" = '132 108 286 47.13 7 38085'
+test "$(figures 10-18@50)" = '133 41 143 23.61 7 26520 1220'
+test "$(figures 0-7@50,10-18@70)" = '141 107 411 58.38 7 37935'
+test "$(figures 0-24@40,10-18@70)" = '143 107 478 71.55 7 37905 466'
+test "$(figures 10-18@70,0-24@40)" = '143 107 478 71.55 7 37905 466'
 
 # A speed lasts past midnight, and doesn't carry over to the next span.
 test "$(figures 22-6@20,12-14)" = "$(figures 12-14@100,0-6@20,22-24@020)"
@@ -65,9 +65,9 @@ season_with() {
   dist/own/season "$2"
 }
 
-# A pool that's 20 cm shallower needs the farmhouse's 7 rinses, and within 5% of its 37,365 liters.
+# A pool that's 20 cm shallower needs the farmhouse's 7 rinses, and within 5% of its 38,100 liters.
 season_with 's/1500/1300/; s/1320/1120/; s/1350/1150/; s/1400/1200/' 10-18 |
-  awk 'NR == 3 { is_right = $7 == 7 && $8 > 35500 && $8 < 39200 } END { exit !is_right }'
+  awk 'NR == 3 { is_right = $7 == 7 && $8 > 36250 && $8 < 39950 } END { exit !is_right }'
 
 # The row has a rinse, and no line about the pump follows it.
 rinses_without_trouble() {

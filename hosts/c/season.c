@@ -6,6 +6,7 @@
 //
 // It plays the daemon's part: each minute it reads the weather and the tariff, sets the valves and
 // the pump from the last report, and tells the library. During a rinse, it looks at the level every second.
+// A rinse stirs up the filter's sand, so each is followed by a run to waste that settles it.
 #include <ctype.h>
 #include <math.h>
 #include <stdio.h>
@@ -14,7 +15,8 @@
 
 #include "farmhouse.h"
 
-enum { SEASON_DAYS = 153, RINSE_SECONDS = 3 * MINUTE, SWIM_HOUR = 17, WARM_CELSIUS = 26 };
+enum { SEASON_DAYS = 153, SWIM_HOUR = 17, WARM_CELSIUS = 26 };
+enum { RINSE_SECONDS = 3 * MINUTE, WORTHWHILE_RINSE_SECONDS = 30, SETTLE_SECONDS = 30 };
 enum { MIN_SPEED = 20, FULL_SPEED = 100 };
 
 // ---- The summer. Replace this part with your own records. ----
@@ -47,6 +49,27 @@ static pool_Tariff tariff_at(int day, int hour) {
   return (pool_Tariff){.electricity_per_kwh = is_cheap ? 9000 : is_peak ? 24000 : 15000, .water_per_m3 = 180000};
 }
 
+// ---- Calling the library ----
+
+static _Noreturn void refused(pool_OutOfRange why) {
+  pool_Str field = pool_Field_label(why.field);
+  fprintf(stderr, "season: %.*s has to be from %g to %g\n", (int)field.size, field.data, why.low, why.high);
+  exit(1);
+}
+
+static pool_Report advance(pool_Pool *pool, int seconds, const pool_Weather *weather, const pool_Tariff *tariff,
+                           const pool_Controls *controls) {
+  pool_ReportOrOutOfRange result = pool_Pool_advance(pool, seconds, weather, tariff, controls);
+  if (result.kind == pool_ReportOrOutOfRange_failed) refused(result.failed);
+  return result.ok;
+}
+
+// The flow that these controls would give now, with the roof valve set that way. No time passes.
+static double flow_m3h(pool_Pool *pool, pool_Controls controls, bool roof_open) {
+  controls.roof_open = roof_open;
+  return advance(pool, 0, &(pool_Weather){0}, &(pool_Tariff){0}, &controls).pump.flow_m3h;
+}
+
 // ---- The daemon ----
 
 typedef struct {
@@ -56,6 +79,7 @@ typedef struct {
 typedef struct {
   Timer timer;
   int rinse_seconds_left;
+  int settle_seconds_left;  // These are owed from a rinse's first second, and run once it's over.
   bool is_rinse_counted;
   int rinses;
   bool is_filling;
@@ -82,90 +106,92 @@ static bool should_fill(bool was_filling, const pool_Report *last) {
   return has_room_for_a_minute_of_tap(last) && (last->warnings.refill || (was_filling && last->level_mm < top_up_mm));
 }
 
-// What has to be left above the skimmer for a second's evaporation, and for a hot day if the tap can fall behind.
+// What has to be left above the skimmer for the evaporation of this second and of the minute until the tap can open,
+// and for a hot day if the tap can fall behind.
 static double reserve_liters(void) {
   double evaporation_per_hour = peak_evaporation_mm_per_hour * farmhouse.basin.surface_m2;
   double shortfall_per_hour = fmax(evaporation_per_hour - farmhouse.tap_liters_per_minute * 60, 0);
   double rounding = 3;  // Waste, evaporation and tap water are in whole liters, so each can be one out.
-  return evaporation_per_hour / HOUR + shortfall_per_hour * hot_hours + rounding;
+  return evaporation_per_hour * (1 + MINUTE) / HOUR + shortfall_per_hour * hot_hours + rounding;
 }
 
-// Whether the skimmer stays covered if the reported flow goes to waste for another second.
-static bool can_spare_a_second(const pool_Report *rinsing) {
-  int64_t above_skimmer = rinsing->liters - farmhouse.basin.skimmer_mm * farmhouse.basin.surface_m2;
-  return above_skimmer - rinsing->pump.flow_m3h * 1000 / HOUR >= reserve_liters();
+// A speed of 0 turns the pump off. The roof is left shut here, since opening it takes a look at the flow.
+static pool_Controls controls_of(const Daemon *daemon, pool_FilterValve valve, int speed) {
+  return (pool_Controls){
+    .pump_on = speed > 0,
+    .intakes = {.skimmer = true},
+    .filter_valve = valve,
+    .tap_open = daemon->is_filling,
+    .speed_percent = speed,
+  };
+}
+
+// Whether the skimmer stays covered through that many more seconds of rinsing, and then a whole settling run.
+static bool can_rinse_for(int seconds, pool_Pool *pool, const Daemon *daemon, const pool_Report *last) {
+  double rinsing_m3h = flow_m3h(pool, controls_of(daemon, pool_FilterValve_rinse, FULL_SPEED), false);
+  double settling_m3h = flow_m3h(pool, controls_of(daemon, pool_FilterValve_waste, FULL_SPEED), false);
+  double to_waste = (rinsing_m3h * seconds + settling_m3h * SETTLE_SECONDS) * 1000 / HOUR;
+  int64_t above_skimmer = last->liters - farmhouse.basin.skimmer_mm * farmhouse.basin.surface_m2;
+  return above_skimmer - to_waste >= reserve_liters();
+}
+
+static bool is_rinsing_or_settling(const Daemon *daemon) {
+  return daemon->rinse_seconds_left > 0 || daemon->settle_seconds_left > 0;
 }
 
 // Decides, at the start of a minute, whether to refill and whether to begin a rinse.
-static void decide(Daemon *daemon, int hour, const pool_Report *last) {
-  bool is_due = daemon->timer.speed[hour] > 0;
-  daemon->is_filling = should_fill(daemon->is_filling, last);
-  if (is_due && last->warnings.rinse_filter && !daemon->is_filling && daemon->rinse_seconds_left == 0) {
+static void decide(pool_Pool *pool, Daemon *daemon, int hour, const pool_Report *last) {
+  bool wants_rinse = daemon->timer.speed[hour] > 0 && last->warnings.rinse_filter && !is_rinsing_or_settling(daemon);
+
+  // If a refill stopped as soon as a rinse could begin, a tight pool would spend nearly all of it on settling.
+  bool fills_for_rinse = wants_rinse && daemon->is_filling && has_room_for_a_minute_of_tap(last) &&
+                         !can_rinse_for(WORTHWHILE_RINSE_SECONDS, pool, daemon, last);
+  daemon->is_filling = fills_for_rinse || should_fill(daemon->is_filling, last);
+  if (wants_rinse && !daemon->is_filling) {
     daemon->rinse_seconds_left = RINSE_SECONDS;
     daemon->is_rinse_counted = false;
   }
 }
 
-// The roof is left shut here, since opening it takes a look at the flow.
-static pool_Controls controls_of(const Daemon *daemon, int hour) {
-  bool is_due = daemon->timer.speed[hour] > 0, is_rinsing = daemon->rinse_seconds_left > 0;
-  return (pool_Controls){
-    .pump_on = is_due || is_rinsing,
-    .intakes = {.skimmer = true},
-    .filter_valve = is_rinsing ? pool_FilterValve_rinse : pool_FilterValve_filter,
-    .tap_open = daemon->is_filling,
-    .speed_percent = is_rinsing ? FULL_SPEED : daemon->timer.speed[hour],
-  };
-}
-
 // ---- Trying a timer ----
-
-static _Noreturn void refused(pool_OutOfRange why) {
-  pool_Str field = pool_Field_label(why.field);
-  fprintf(stderr, "season: %.*s has to be from %g to %g\n", (int)field.size, field.data, why.low, why.high);
-  exit(1);
-}
-
-static pool_Report advance(pool_Pool *pool, int seconds, const pool_Weather *weather, const pool_Tariff *tariff,
-                           const pool_Controls *controls) {
-  pool_ReportOrOutOfRange result = pool_Pool_advance(pool, seconds, weather, tariff, controls);
-  if (result.kind == pool_ReportOrOutOfRange_failed) refused(result.failed);
-  return result.ok;
-}
-
-// The flow that these controls would give now, with the roof valve set that way. No time passes.
-static double flow_m3h(pool_Pool *pool, pool_Controls controls, bool roof_open) {
-  controls.roof_open = roof_open;
-  return advance(pool, 0, &(pool_Weather){0}, &(pool_Tariff){0}, &controls).pump.flow_m3h;
-}
 
 // Runs the pool for a minute as the daemon would, and brings the report up to date.
 static void run_minute(pool_Pool *pool, Daemon *daemon, int day, int minute, pool_Report *report) {
   int hour = minute / 60, seconds_left = MINUTE;
   pool_Weather weather = weather_at(day, minute / 60.0);
   pool_Tariff tariff = tariff_at(day, hour);
-  decide(daemon, hour, report);
+  decide(pool, daemon, hour, report);
 
-  for (; seconds_left > 0 && daemon->rinse_seconds_left > 0; seconds_left--) {
-    // A call of no seconds gives the rinse's flow before any water goes.
-    pool_Controls rinsing = controls_of(daemon, hour);
-    pool_Report before = advance(pool, 0, &weather, &tariff, &rinsing);
-    if (!can_spare_a_second(&before)) {
+  for (; seconds_left > 0; seconds_left--) {
+    if (daemon->rinse_seconds_left > 0 && !can_rinse_for(1, pool, daemon, report)) {
       // The refill doesn't wait for the warning, since a low mark may not have been reached.
       daemon->rinse_seconds_left = 0;
-      daemon->is_filling = has_room_for_a_minute_of_tap(&before);
-      break;
+      daemon->is_filling = has_room_for_a_minute_of_tap(report);
     }
 
-    *report = advance(pool, 1, &weather, &tariff, &rinsing);
-    daemon->rinse_seconds_left--;
-    if (!daemon->is_rinse_counted && report->ledger.waste > before.ledger.waste) {
+    if (!is_rinsing_or_settling(daemon)) break;
+
+    bool is_rinsing = daemon->rinse_seconds_left > 0;
+    pool_FilterValve valve = is_rinsing ? pool_FilterValve_rinse : pool_FilterValve_waste;
+    pool_Controls to_waste = controls_of(daemon, valve, FULL_SPEED);
+    int64_t waste_before = report->ledger.waste;
+    *report = advance(pool, 1, &weather, &tariff, &to_waste);
+    if (is_rinsing) {
+      daemon->rinse_seconds_left--;
+      daemon->settle_seconds_left = SETTLE_SECONDS;
+    } else {
+      daemon->settle_seconds_left--;
+    }
+
+    if (!daemon->is_rinse_counted && report->ledger.waste > waste_before) {
       daemon->rinses++;
       daemon->is_rinse_counted = true;
     }
   }
 
-  pool_Controls controls = controls_of(daemon, hour);
+  if (seconds_left == 0) return;
+
+  pool_Controls controls = controls_of(daemon, pool_FilterValve_filter, daemon->timer.speed[hour]);
   if (controls.pump_on && is_roof_worth_it(&weather, report->celsius)) {
     // A dry pump isn't too slow. Its roof stays shut, or it might be blocked as soon as it primes.
     double direct_m3h = flow_m3h(pool, controls, false);

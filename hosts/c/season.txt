@@ -1,10 +1,10 @@
 Of 153 days at 17:00, how many were clear, and how many were 26 C or warmer:
 pump hours       clear   warm  mean C    kWh     EUR  rinses   tap L     EUR
-0-24               151    113    27.7   2482  345.08       7   39120   70.42
-10-18              141    109    27.4    797  131.30       7   37365   67.26
-0-8                143     40    23.7    852   76.70       7   26550   47.79
-14-18              132     86    25.9    397   52.75       7   33000   59.40
-4-8,14-18          142     86    25.9    823   91.08       7   32850   59.13
-14-15                6     50    24.4    100   13.21       7   27735   49.92
-10-18@70           132    109    27.3    286   47.12       7   37395   67.31
-0-7@50,10-18@70    141    108    27.3    411   58.37       7   37200   66.96
+0-24               151    113    27.7   2482  345.09       7   39465   71.04
+10-18              141    108    27.4    797  131.30       7   38100   68.58
+0-8                143     39    23.7    852   76.70       7   26445   47.60
+14-18              132     86    25.9    398   52.76       7   33630   60.53
+4-8,14-18          142     87    25.9    823   91.08       7   33585   60.45
+14-15                6     50    24.4    100   13.22       7   28260   50.87
+10-18@70           132    108    27.3    286   47.13       7   38085   68.55
+0-7@50,10-18@70    141    107    27.3    411   58.38       7   37935   68.28

@@ -1,4 +1,5 @@
 // Runs season.c on many pools that an owner might put in farmhouse.h, and watches every call.
+#include <math.h>
 #include <stdio.h>
 #include <stdlib.h>
 #include <unistd.h>
@@ -12,14 +13,11 @@
 static pool_Design farmhouse;
 static pool_Start first_of_may;
 
-// No pump here moves 4 liters in a second, so this much above the skimmer is enough to rinse for one.
-enum { ENOUGH_LITERS = 8 };
-
 // What has been seen of the season so far.
 static struct Seen {
   int64_t seconds, seconds_unrinsed, seconds_of_missed_sun;
-  // These are of the rinse that's under way.
-  int64_t rinse_seconds, rinse_liters;
+  // These are of the rinse that's under way, until its sand has settled. The liters include the settling run's.
+  int64_t rinse_seconds, settle_seconds, rinse_liters;
   int rinses;
   bool awaits_refill;
 } seen;
@@ -32,26 +30,52 @@ static void expect(bool is_true, const char *harm) {
   exit(1);
 }
 
+// Past the filter, the pump only has the pipes to push against, so no rinse is as fast as this.
+static double settling_liters_per_second(void) {
+  pool_Pump pump = farmhouse.pump;
+  return sqrt(pump.shutoff_kpa / (pump.shutoff_kpa / pow(pump.max_flow_m3h, 2) + farmhouse.pipes_kpa / 100)) / 3.6;
+}
+
+// That's a second of rinsing, 30 of settling, a hot minute's evaporation and 4 liters to spare.
 static bool is_enough_to_rinse(int64_t liters) {
-  return liters >= farmhouse.basin.skimmer_mm * farmhouse.basin.surface_m2 + ENOUGH_LITERS;
+  pool_Basin basin = farmhouse.basin;
+  return liters - basin.skimmer_mm * basin.surface_m2 >= 31 * settling_liters_per_second() + basin.surface_m2 / 60.0 + 4;
 }
 
 static bool can_ever_rinse(void) { return is_enough_to_rinse(farmhouse.basin.rim_mm * farmhouse.basin.surface_m2); }
 
-static void watch_rinse(int64_t seconds, bool is_rinsing, const pool_Report *before, const pool_Report *now) {
+static void watch_rinse(int64_t seconds, const pool_Controls *controls, const pool_Report *before,
+                        const pool_Report *now) {
+  bool is_rinsing = controls->pump_on && controls->filter_valve == pool_FilterValve_rinse;
+  bool is_settling = controls->pump_on && controls->filter_valve == pool_FilterValve_waste;
+  int64_t wasted = now->ledger.waste - before->ledger.waste;
+  seen.rinses += seen.rinse_liters == 0 && wasted > 0;
+  seen.rinse_liters += wasted;
+
   if (is_rinsing) {
     expect(!seen.awaits_refill, "a rinse that ended early was run again with no more water");
-    int64_t wasted = now->ledger.waste - before->ledger.waste;
-    seen.rinses += seen.rinse_liters == 0 && wasted > 0;
-    seen.rinse_liters += wasted;
+    expect(seen.settle_seconds == 0, "a rinse broke into a settling run");
+    expect(seen.rinse_seconds > 0 || (seen.seconds - seconds) % MINUTE == 0, "a rinse began within a minute");
     seen.rinse_seconds += seconds;
     expect(seen.rinse_seconds <= 3 * MINUTE, "a rinse lasted over three minutes");
-  } else if (seen.rinse_seconds > 0) {
-    expect(!is_enough_to_rinse(before->liters), "a rinse ended early with water to spare");
-    seen.awaits_refill = true;
+  } else if (is_settling) {
+    expect(seen.rinse_seconds > 0, "a settling run had no rinse, or lasted too long");
+    expect(controls->speed_percent == 100 && !controls->roof_open, "a settling run was slowed, or had the roof open");
+    expect(controls->intakes.skimmer && !controls->intakes.wall && !controls->intakes.floor_drain,
+           "a settling run didn't draw through the skimmer alone");
+    if (seen.settle_seconds == 0 && seen.rinse_seconds < 3 * MINUTE) {
+      expect(!is_enough_to_rinse(before->liters), "a rinse ended early with water to spare");
+      seen.awaits_refill = true;
+    }
+
+    seen.settle_seconds += seconds;
+    expect(seen.settle_seconds <= 30, "a settling run lasted over 30 seconds");
+    if (seen.settle_seconds == 30) seen.rinse_seconds = seen.settle_seconds = seen.rinse_liters = 0;
+  } else {
+    expect(seen.rinse_seconds == 0, "a rinse wasn't followed at once by 30 seconds of settling");
+    expect(wasted == 0, "water went to waste with no rinse or settling run");
   }
 
-  if (!is_rinsing || seen.rinse_seconds == 3 * MINUTE) seen.rinse_seconds = seen.rinse_liters = 0;
   if (now->liters > before->liters) seen.awaits_refill = false;
 }
 
@@ -91,9 +115,7 @@ static pool_ReportOrOutOfRange watched_advance(pool_Pool *pool, int64_t seconds,
   expect(now.pump_time.blocked_seconds == 0, "the pump ran blocked");
   expect(now.level_mm >= farmhouse.basin.skimmer_mm, "the skimmer was uncovered");
   expect(controls->filter_valve != pool_FilterValve_rinse || controls->speed_percent == 100, "a rinse was slowed");
-  if (seconds > 0) {
-    watch_rinse(seconds, controls->pump_on && controls->filter_valve == pool_FilterValve_rinse, &before, &now);
-  }
+  if (seconds > 0) watch_rinse(seconds, controls, &before, &now);
   return result;
 }
 
