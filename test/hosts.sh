@@ -56,6 +56,9 @@ done
 compile season_tests
 dist/season_tests
 
+compile settling_tests
+dist/settling_tests
+
 # Tries a timer on the owner's own pool, which is farmhouse.h as that sed script leaves it.
 season_with() {
   mkdir -p dist/own

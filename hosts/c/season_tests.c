@@ -4,14 +4,7 @@
 #include <stdlib.h>
 #include <unistd.h>
 
-// farmhouse.h's constants get other names, and variables take their place, so that the pool can change.
-#define farmhouse committed_farmhouse
-#define first_of_may committed_first_of_may
-#include "farmhouse.h"
-#undef farmhouse
-#undef first_of_may
-static pool_Design farmhouse;
-static pool_Start first_of_may;
+#include "variable_farmhouse.h"
 
 // What has been seen of the season so far.
 static struct Seen {
