@@ -37,6 +37,10 @@ static bool is_enough_to_rinse(int64_t liters) {
 
 static bool can_ever_rinse(void) { return is_enough_to_rinse(farmhouse.basin.rim_mm * farmhouse.basin.surface_m2); }
 
+static bool has_room_for_tap(const pool_Report *report) {
+  return farmhouse.basin.rim_mm * farmhouse.basin.surface_m2 - report->liters >= farmhouse.tap_liters_per_minute;
+}
+
 static void watch_rinse(int64_t seconds, const pool_Controls *controls, const pool_Report *before,
                         const pool_Report *now) {
   bool is_rinsing = controls->pump_on && controls->filter_valve == pool_FilterValve_rinse;
@@ -58,6 +62,7 @@ static void watch_rinse(int64_t seconds, const pool_Controls *controls, const po
            "a settling run didn't draw through the skimmer alone");
     if (seen.settle_seconds == 0 && seen.rinse_seconds < 3 * MINUTE) {
       expect(!is_enough_to_rinse(before->liters), "a rinse ended early with water to spare");
+      expect(controls->tap_open == has_room_for_tap(before), "a rinse that ended early didn't begin a refill");
       seen.awaits_refill = true;
     }
 
@@ -97,6 +102,10 @@ static pool_ReportOrOutOfRange watched_advance(pool_Pool *pool, int64_t seconds,
   pool_Report before = pool_Pool_report(pool);
   pool_ReportOrOutOfRange result = pool_Pool_advance(pool, seconds, weather, tariff, controls);
   expect(result.kind == pool_ReportOrOutOfRange_ok, "a call was refused");
+
+  if (seconds > 0 && seen.seconds % MINUTE == 0 && before.warnings.refill) {
+    expect(controls->tap_open == has_room_for_tap(&before), "the refill warning didn't open the tap");
+  }
 
   pool_Report now = result.ok;
   seen.seconds += seconds;
@@ -229,6 +238,54 @@ static void test_drawn_speeds(void) {
   }
 }
 
+// Watches ten minutes of a hot afternoon, from every level between 10 liters above the skimmer and the most.
+static void watch_every_level(const char *timer, int64_t most_liters) {
+  int rinses = 0;
+  for (int64_t liters = 10; liters <= most_liters; liters++) {
+    first_of_may.liters = farmhouse.basin.skimmer_mm * farmhouse.basin.surface_m2 + liters;
+    first_of_may.celsius = 29;
+    pool_PoolOrOutOfRange made = pool_Pool_new(&farmhouse, &first_of_may);
+    expect(made.kind == pool_PoolOrOutOfRange_ok, "the pool was refused");
+
+    seen = (struct Seen){0};
+    Daemon daemon = {.timer = read_timer(timer)};
+    pool_Report report = pool_Pool_report(&made.ok);
+    for (int minute = -1; minute < 9; minute++) run_minute(&made.ok, &daemon, 80, 15 * 60 + minute, &report);
+
+    expect(seen.seconds == 10 * MINUTE, "time was lost or run twice");
+    expect(daemon.rinses == seen.rinses, "a rinse and its settling run weren't counted once");
+    expect(daemon.seconds_too_slow_for_roof == seen.seconds_of_missed_sun, "the seconds of missed sun are wrong");
+    rinses += seen.rinses;
+  }
+
+  expect(rinses > 0, "the filter was never rinsed");
+}
+
+// These rinses end at every second, so their settling runs cross a minute's end, and the timer's, at every point.
+static void test_rinses_of_every_length(void) {
+  const int64_t surfaces_m2[] = {4, 32, 100};
+  for (int i = 0; i < 3; i++) {
+    use_farmhouse_with(surfaces_m2[i], 1321);
+    first_of_may.dust.in_filter_grams = 200;
+    watch_every_level("10-15", 700);
+    watch_every_level("0-24", 700);
+    watch_every_level("0-24@40", 700);
+  }
+
+  // A second's rinsing through this much dust is under a liter, so only the settling run may send water to waste.
+  use_farmhouse_with(100, 1321);
+  first_of_may.dust.in_filter_grams = 100000;
+  watch_every_level("0-24", 200);
+
+  // Here a whole rinse can end above the mark, and several liters evaporate before the tap opens a minute later.
+  use_farmhouse_with(800, 1321);
+  farmhouse.pump.max_flow_m3h = 100;
+  farmhouse.pipes_kpa = 0;
+  farmhouse.tap_liters_per_minute = 100;
+  first_of_may.dust.in_filter_grams = 200;
+  watch_every_level("0-24", 3500);
+}
+
 int main(void) {
   srand48(1);
   test_drawn_pools();
@@ -239,4 +296,5 @@ int main(void) {
   test_farmhouse_with(32, 1321);
   test_high_roofs();
   test_drawn_speeds();
+  test_rinses_of_every_length();
 }
