@@ -10,12 +10,14 @@ Each argument is a timer, which is run minute by minute through a made-up summer
 
     Of 153 days at 17:00, how many were clear, and how many were 26 C or warmer:
     pump hours    clear   warm  mean C    kWh     EUR  rinses   tap L     EUR
-    0-24            151    113    27.7   2482  345.08       7   39120   70.42
-    10-18           141    109    27.4    797  131.30       7   37365   67.26
-    0-8             143     40    23.7    852   76.70       7   26550   47.79
-    4-8,14-18       142     86    25.9    823   91.08       7   32850   59.13
+    0-24            151    113    27.7   2482  345.09       7   39465   71.04
+    10-18           141    108    27.4    797  131.30       7   38100   68.58
+    0-8             143     39    23.7    852   76.70       7   26445   47.60
+    4-8,14-18       142     87    25.9    823   91.08       7   33585   60.45
 
-Put your own pool in hosts/c/farmhouse.h, and your own weather and prices in hosts/c/season.c. A rinse lasts three minutes, or ends sooner if it would uncover the skimmer. If your pump runs dry, a line under that timer says for how long.
+Put your own pool in hosts/c/farmhouse.h, and your own weather and prices in hosts/c/season.c. If your pump runs dry, a line under that timer says for how long.
+
+A full filter is rinsed for three minutes. That stirs up its sand, and the first water through it would cloud the pool. So a settling run follows at once: 30 seconds of pumping to waste, even if the timer's hours are over. At the farmhouse, that takes about 105 liters. The table counts the two as one rinse, and includes the water and electricity of both. A rinse ends sooner if the two would uncover the skimmer, and a pool that can never spare the water to settle isn't rinsed at all.
 
 ## Try a speed
 End a span with `@` and a speed from 20 to 100%. Without one it's 100, and where spans overlap, the fastest wins.
@@ -23,13 +25,13 @@ End a span with `@` and a speed from 20 to 100%. Without one it's 100, and where
     dist/season 10-18 10-18@70 0-7@50,10-18@70 10-18@50
 
     pump hours       clear   warm  mean C    kWh     EUR  rinses   tap L     EUR
-    10-18              141    109    27.4    797  131.30       7   37365   67.26
-    10-18@70           132    109    27.3    286   47.12       7   37395   67.31
-    0-7@50,10-18@70    141    108    27.3    411   58.37       7   37200   66.96
-    10-18@50           133     41    23.7    143   23.61       7   26670   48.01
+    10-18              141    108    27.4    797  131.30       7   38100   68.58
+    10-18@70           132    108    27.3    286   47.13       7   38085   68.55
+    0-7@50,10-18@70    141    107    27.3    411   58.38       7   37935   68.28
+    10-18@50           133     41    23.7    143   23.61       7   26520   47.74
       The pump was too slow for the roof during 1220 hours of useful sun.
 
-At 70%, the same hours cost EUR 47.12 in place of 131.30, and lose 9 clear days. Adding the cheap night hours at 50% wins those back, and still saves over half. But 50% by day is too slow for the roof, so the pool stays cool: `season` only opens the roof if that leaves at least a quarter of the flow. It always rinses at full speed.
+At 70%, the same hours cost EUR 47.13 in place of 131.30, and lose 9 clear days. Adding the cheap night hours at 50% wins those back, and still saves over half. But 50% by day is too slow for the roof, so the pool stays cool: `season` only opens the roof if that leaves at least a quarter of the flow. It always rinses and settles at full speed.
 
 For your own pool, set two more numbers in farmhouse.h. The pump's `fixed_watts` is the part of its power that doesn't fall with speed. The filter's `rinse_flow_m3h` is the flow that a good rinse needs, and at half of that, a liter cleans a quarter as well.
 
@@ -56,6 +58,8 @@ int main(void) {
 ```
 
 To slow the pump, add `.speed_percent = 70` to the controls. The library never changes a speed or a valve, so a pump that's too slow for an open roof is blocked. A call of 0 seconds shows the flow that you'd get. If `speed_percent`, `fixed_watts` and `rinse_flow_m3h` are left out of their initializers, they're 0, which means full speed, no fixed power, and a good rinse at any flow. So a daemon from before them needs only recompiling.
+
+Your own daemon gets a settling run only by asking for one. After a rinse, run the pump for 30 seconds with `.filter_valve = pool_FilterValve_waste`, and end the rinse while there's still water for that, as season.c does.
 
 The library allocates nothing, and uses no clock, file or thread. Use a pool from one thread at a time. To carry on after a restart, or to try a timer from today, make a new pool from a report's `liters`, `celsius` and `dust`. Its totals then begin at zero, and fractions of a liter are dropped. So keep one pool between calls: if it's made anew every minute, the farmhouse's level never falls. `new` refuses over 1,000 tonnes of dust, even from a report.
 
@@ -91,4 +95,4 @@ tests/plain_pool.tests compares the dust, heat, liters and electricity with a se
 
 That a daemon from before speeds gets exactly its old reports is only tested. hosts/c/old_daemon.c has to print, to the last bit, what it did with the library of that time.
 
-The C programs are only tested too. test/hosts.sh builds and runs them, and needs farmhouse.h as it's committed. It also runs the season on 123 other pools, of which 64 can't spare a whole rinse at their refill mark, and 24 have timers with speeds. In those, no tap water may overflow, no pump may run dry or blocked, no rinse may be slowed or end early with water to spare, and each has to be counted once. The roof has to be open just when the sun and the flow are enough, and the hours that were too slow for it have to be right. No full filter may wait two days, unless the pool holds under 8 liters above its skimmer. One more pool has a tap that falls behind on hot days. hosts/c/season.txt is the program's own output, so it only shows that something has changed.
+The C programs are only tested too. test/hosts.sh builds and runs them, and needs farmhouse.h as it's committed. It also runs the season on 123 other pools, of which 64 can't spare a whole rinse at their refill mark, and 24 have timers with speeds. In those, no tap water may overflow, no pump may run dry or blocked, no rinse may be slowed or end early with water to spare, and each has to be counted once. Each has to be followed at once by its whole settling run, and nothing else may send water to waste. The roof has to be open just when the sun and the flow are enough, and the hours that were too slow for it have to be right. No full filter may wait two days, unless the pool holds too little above its skimmer for a second's rinsing and a settling run. One more pool has a tap that falls behind on hot days. Others run for ten minutes from every liter of level, so that rinses of every length are settled. hosts/c/settling_tests.c checks the farmhouse's settling runs to the second and the liter. hosts/c/season.txt is the program's own output, so it only shows that something has changed.
