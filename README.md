@@ -66,18 +66,18 @@ The library allocates nothing, and uses no clock, file or thread. Use a pool fro
 It's a model for comparing timers, and hasn't been calibrated against a real pool. It leaves out chlorine, algae, swimmers, covers and ice, so "clear" only means free of dust.
 
 ## What's proved
-These hold for every call that returns. The claims are in pool.stet, its parts beside it, and model/.
+These hold for every call of the library that returns. None of them covers `season`, so its rinses and settling runs are only tested. The claims are in pool.stet, its parts beside it, and model/. `stet prove` checks them. `stet build` doesn't, so the pool.h that it writes lists them as not proved.
 
-- **Steps.** A call of `advance` takes steps of a minute, or of a second while the pump is set to rinse or drain, and does nothing else to the pool but set its controls. So what's proved of a step holds all through a call.
-- **Water.** Every report's liters are exactly the start, plus rain and tap water, less evaporation, waste and overflow. The level stays between the floor and the rim. Each step counts all the rain that falls and all that an open tap gives. A pump that's rinsing or draining sends its whole flow to waste, until it loses suction. Fractions of a liter are carried forward, to within a hundredth of a milliliter a step.
-- **Suction.** A pump that's on is reported as dry exactly when no open intake is under water, and then has no flow. Water only goes to waste when the pump is told to send it there, and every such liter leaves through an open intake that's under water. Each second that the pump is on is counted as pumping, dry or blocked, by its state at the start of that step. A call with no time spent pumping moves nothing to waste, and nothing into or out of the filter.
-- **Panels.** If the valves send no water to the roof, a call gives just the report that it would with the roof valve shut and any other panels. If the pump is off, dry or blocked for a whole call, the temperature, dust and liters end just as they would after the same steps with the pump off, the roof valve shut and any other panels. In a call where the flow starts or stops, that holds for each step without it.
-- **Speed.** At full speed, the pump's curve is exactly the data sheet's. At a share s of that, the greatest flow is s times as much, the shutoff pressure s² times, and each power is the fixed power plus s³ times the rest. So neither power falls below the fixed power, or rises by more than a billionth of a watt. A speed of 0 gives exactly the report, and leaves exactly the pool, that 100 would.
-- **Flow.** While the pump is on and has suction, its pressure and power are on the curve for its speed, at the reported flow. It takes all of that curve's shutoff power when blocked, and half when dry. A closed valve, or a roof that's too high for that speed, blocks it. Otherwise its pressure is within a thousandth of a pascal of what the pipes, the filter and the roof need, as the valves are set. That last part leaves out a pump that reaches the roof with under a thousandth of a pascal to spare, and supposes that the filter holds from 0 to 100,000 tonnes of dust.
+- **Steps.** A call of `advance` sets the controls, and then moves the pool on in steps. It does nothing else to the pool. A step is up to a minute, or a second while the pump is set to rinse or drain.
+- **Water.** Every report's liters are exactly the start, plus rain and tap water, less evaporation, waste and overflow. The level stays between the floor and the rim. All the rain and all that an open tap gives are counted. A pump that's rinsing or draining sends its whole flow to waste, until it loses suction. For those three, fractions of a liter are carried forward, to within a hundredth of a milliliter a step. That evaporation's fractions are carried too is only tested.
+- **Suction.** A pump that's on is reported as dry exactly when no open intake is under water, and then has no flow. Water only goes to waste when the pump is told to send it there, and only through an open intake that's under water. Each second that the pump is on is counted as pumping, dry or blocked, by its state at the start of that step. A call with no time spent pumping moves nothing to waste, and nothing into or out of the filter.
+- **Panels.** They do nothing unless water flows through them. If the valves send no water to the roof, the report is the same whatever panels you have. While the pump is off, dry or blocked, each step leaves the temperature, dust and liters just as it would with the pump off, the roof valve shut and any other panels.
+- **Speed.** At full speed, the pump's curve is exactly the data sheet's. At a share s of that, the greatest flow is s times as much, the shutoff pressure s² times, and each of the data sheet's two powers is the fixed power plus s³ times the rest. So slowing the pump never saves its fixed power, and never raises either power beyond rounding. A speed of 0 does exactly what 100 would.
+- **Flow.** While the pump is on and has suction, its pressure and power are on the curve for its speed, at the reported flow. It takes all of that curve's shutoff power when blocked, and half when dry. A closed valve, or a roof that's too high for that speed, blocks it. Otherwise its pressure is what the pipes, the filter and the roof need, to within a thousandth of a pascal. That last part isn't proved if the pump reaches the roof with less than that to spare, or if the filter's dust is below zero or over 100,000 tonnes.
 - **Warnings.** The refill warning is on exactly when the level is below its mark, and so whenever any intake is dry. One call can bring both the warning and the loss of suction. The rinse warning is on exactly when the filter holds its capacity or more.
 - **Cost.** Each step counts the pump's power for the whole of that step, however the valves are set. No electricity is used while the pump is off, and no tap water while the tap is shut. Each joule and liter is charged at the price given in that call, and the totals are right to the nearest cent.
 - **Bad readings.** `advance` refuses exactly those times, readings, prices, speeds and valve positions that are out of range, including NaN, and then changes nothing. `new` refuses exactly those designs and starts that are out of range.
-- **A sensor's small errors.** Sunshine from -30 to 0 W/m² gives exactly the report, and leaves exactly the pool, that 0 would. Humidity from 100 to 105% does the same as 100.
+- **A sensor's small errors.** Sunshine from -30 to 0 W/m² does exactly what 0 would, and humidity from 100 to 105% does exactly what 100 would.
 - **Labels.** `pool_Field_label` gives each field's name for its number, and "unknown" for any other 64-bit number.
 
 It's also proved that `new`, `report` and `pool_Field_label` never panic, and that `advance` comes to an end, and can only panic at the first two checks below.
