@@ -60,9 +60,10 @@ compile settling_tests
 dist/settling_tests
 
 # Tries a timer on the owner's own pool, which is farmhouse.h as that sed script leaves it.
+# A second script, after the timer, puts the owner's weather or prices in season.c.
 season_with() {
   mkdir -p dist/own
-  cp hosts/c/season.c dist/own
+  sed "${3-}" hosts/c/season.c >dist/own/season.c
   sed "$1" hosts/c/farmhouse.h >dist/own/farmhouse.h
   cc -O2 -iquote dist/c dist/own/season.c dist/c/libpool.a -lm -o dist/own/season
   dist/own/season "$2"
@@ -99,3 +100,13 @@ season_with 's/height_m = 4/height_m = 13.51/' 10-18 |
 # A pump that's dry all season isn't called too slow as well.
 test "$(season_with 's/1400/1000/; s/per_minute = 15/per_minute = 0/; s/height_m = 4/height_m = 17/' 10-18 | sed 1,3d)" = \
   '  The pump ran dry for 73440 minutes, and was blocked for 0.'
+
+# Prints those columns of a table's only row, and then any lines under it.
+columns() {
+  awk "NR == 3 { print $1 } NR > 3"
+}
+
+# With a windy day each week, a rinse has to leave more water than it does in the made-up summer.
+test "$(season_with 's/surface_m2 = 32/surface_m2 = 12/; s/1400 \* 32/1400 * 12/; s/1350/1330/
+                     s/grams = 200/grams = 190/; s/per_minute = 15/per_minute = 0.23/' 10-18 \
+  's/wind_m_per_second = /&day % 7 == 3 ? 5 : /' | columns '$2, $3, $6, $7, $8')" = '153 133 132.15 4 19989'
