@@ -9,7 +9,8 @@ stet build --lib c pool.stet -o dist/c
 if grep ' may stop: ' dist/c/pool.h | grep -v '^// Pool\.advance ' >&2; then exit 1; fi
 
 compile() {
-  cc -O2 -Wall -Wextra -Werror -iquote dist/c "hosts/c/$1.c" dist/c/libpool.a -lm -o "dist/$1"
+  cc -O2 -Wall -Wextra -Werror -iquote hosts/c -iquote dist -iquote dist/c "hosts/c/$1.c" \
+    dist/c/libpool.a -lm -o "dist/$1"
 }
 
 compile tests
@@ -58,6 +59,10 @@ dist/season_tests
 
 compile settling_tests
 dist/settling_tests
+
+sed '/^static/s/ weather_at(/ made_up_weather_at(/' hosts/c/season.c >dist/season_without_summer.c
+compile own_summer_tests
+dist/own_summer_tests
 
 # Tries a timer on the owner's own pool, which is farmhouse.h as that sed script leaves it.
 # A second script, after the timer, puts the owner's weather or prices in season.c.

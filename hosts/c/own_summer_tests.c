@@ -1,0 +1,120 @@
+// Runs season.c as an owner would, with drawn weather and pools, and compares what it prints with what happened.
+#include <math.h>
+#include <stdio.h>
+#include <stdlib.h>
+#include <unistd.h>
+
+#include "variable_farmhouse.h"
+
+// What has been seen of the season so far.
+static struct Seen {
+  int64_t seconds;
+  pool_Report report;
+  int64_t evaporated_today, most_evaporated_in_a_day;
+} seen;
+
+// What the last season printed.
+static char table[1000];
+
+static void expect(bool is_true, const char *harm) {
+  if (is_true) return;
+  fprintf(stderr, "own_summer_tests: %s, in a pool of %d m2 with a tap of %g liters a minute:\n%s", harm,
+          (int)farmhouse.basin.surface_m2, farmhouse.tap_liters_per_minute, table);
+  exit(1);
+}
+
+static void watch_evaporation(const pool_Report *before, const pool_Report *now) {
+  if (seen.seconds % DAY == 0) seen.evaporated_today = 0;
+  seen.evaporated_today += now->ledger.evaporated - before->ledger.evaporated;
+  if (seen.evaporated_today > seen.most_evaporated_in_a_day) seen.most_evaporated_in_a_day = seen.evaporated_today;
+}
+
+static pool_ReportOrOutOfRange watched_advance(pool_Pool *pool, int64_t seconds, const pool_Weather *weather,
+                                               const pool_Tariff *tariff, const pool_Controls *controls) {
+  pool_Report before = pool_Pool_report(pool);
+  pool_ReportOrOutOfRange result = pool_Pool_advance(pool, seconds, weather, tariff, controls);
+  expect(result.kind == pool_ReportOrOutOfRange_ok, "a call was refused");
+  if (seconds == 0) return result;
+
+  watch_evaporation(&before, &result.ok);
+  seen.seconds += seconds;
+  seen.report = result.ok;
+  return result;
+}
+
+// test/hosts.sh writes this copy of season.c, in which the definition of weather_at has another name.
+static pool_Weather weather_at(int day, double hour);
+#define pool_Pool_advance watched_advance
+#define main season_main
+#include "season_without_summer.c"
+#undef main
+
+// How the owner's summer differs from the made-up one.
+static struct Summer {
+  // A spell of wind comes at the same time each week. Its hours count from the start of the week.
+  double wind_m_per_second, wind_from_hour, wind_hours;
+} summer;
+
+static pool_Weather weather_at(int day, double hour) {
+  pool_Weather weather = made_up_weather_at(day, hour);
+  double into_spell = day % 7 * 24 + hour - summer.wind_from_hour;
+  if (into_spell >= 0 && into_spell < summer.wind_hours) weather.wind_m_per_second = summer.wind_m_per_second;
+  return weather;
+}
+
+// Fills `seen` and `table`.
+static void run_season(char *timer) {
+  FILE *output = tmpfile();
+  expect(output && dup2(fileno(output), STDOUT_FILENO) >= 0, "the table couldn't be captured");
+  seen = (struct Seen){0};
+  season_main(2, (char *[]){"season", timer, NULL});
+  fflush(stdout);
+  rewind(output);
+  table[fread(table, 1, sizeof table - 1, output)] = '\0';
+  fclose(output);
+}
+
+static int64_t draw(int64_t low, int64_t high) { return low + lrand48() % (high - low + 1); }
+
+static void use_farmhouse(void) {
+  farmhouse = committed_farmhouse;
+  first_of_may = committed_first_of_may;
+  summer = (struct Summer){0};
+}
+
+// Speeds up a slow tap until it only just replaces the worst day's evaporation.
+static void run_with_slowest_tap(char *timer) {
+  int64_t liters_a_day = 10 * farmhouse.basin.surface_m2;
+  for (;; liters_a_day = seen.most_evaporated_in_a_day) {
+    farmhouse.tap_liters_per_minute = liters_a_day / (24 * 60.0);
+    run_season(timer);
+    if (seen.most_evaporated_in_a_day <= liters_a_day) return;
+  }
+}
+
+// The pool is too small to spare a whole rinse, so each takes all that it may, and the filter needs many. The first
+// comes before a wind, with the water as warm as README.md allows for, or nearly.
+static void test_no_rinse_leaves_the_pump_dry(void) {
+  for (int i = 0; i < 30; i++) {
+    use_farmhouse();
+    summer.wind_m_per_second = draw(3, 12);
+    summer.wind_from_hour = draw(0, 23);
+    summer.wind_hours = draw(1, 12);
+
+    int64_t surface_m2 = draw(4, 8), rim_mm = draw(1000, 3000);
+    farmhouse.basin =
+      (pool_Basin){.surface_m2 = surface_m2, .rim_mm = rim_mm, .skimmer_mm = rim_mm - 120, .refill_mm = rim_mm - 50};
+    farmhouse.filter.capacity_grams = draw(10, 60);
+    first_of_may = (pool_Start){.liters = (rim_mm - 30) * surface_m2, .celsius = draw(27, 30),
+                                .dust.in_filter_grams = farmhouse.filter.capacity_grams};
+
+    run_with_slowest_tap("0-24");
+    expect(seen.report.ledger.waste > 0, "the filter was never rinsed");
+    expect(seen.report.pump_time.no_suction_seconds == 0, "the pump ran dry");
+  }
+}
+
+int main(void) {
+  srand48(1);
+  test_no_rinse_leaves_the_pump_dry();
+}
