@@ -1,5 +1,6 @@
 // The heat that the pool trades with the sun, the sky and the air, and the water that evaporates.
 
+import ./input { OutOfRange }
 import ./weather { Weather }
 
 pub const joules_per_liter_kelvin = 4186.0
@@ -49,6 +50,18 @@ pub fn Body.surface_gain(self, weather: Weather) -> Gain {
 
 pub fn Body.evaporating_liters_per_second(self, weather: Weather) -> F64 {
   -@evaporation(weather).watts / joules_to_evaporate_a_liter
+}
+
+// Returns how fast that weather lowers the level of water at that temperature. The weather counts
+// as it does in `advance`, and a temperature outside 0 to 100 is refused as `start_celsius`.
+export fn evaporation_mm_per_hour(weather: Weather, celsius: F64) -> F64 fails OutOfRange {
+  claim never panics
+  claim succeeds == (weather.is_valid() and 0.0 <= celsius <= 100.0)
+
+  corrected = weather.checked()
+  input.check(:start_celsius, celsius, freezing, boiling)
+  top_millimeter = Body { celsius, liters: 1, surface_m2: 1.0 }
+  top_millimeter.evaporating_liters_per_second(corrected) * 3600.0
 }
 
 const absorbed_share_of_sun = 0.85

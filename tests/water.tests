@@ -1,9 +1,10 @@
 import ../model/controls { Controls }
+import ../model/heat
 import ../model/input { OutOfRange }
-import ../model/water { Ledger }
+import ../model/water { Basin, Ledger }
 import ../model/weather { Weather }
-import ../pool { max_seconds }
-import ./farmhouse { hour, idle, minute, pool_with, still, tariff }
+import ../pool { Design, Pool, Start, max_seconds }
+import ./farmhouse { design, hour, idle, minute, night, noon, pool_with, start, still, tariff }
 
 test "10 mm of rain raises the level by 10 mm, however the time is cut up" {
   seconds = each(1, 45, minute, hour)
@@ -33,4 +34,24 @@ test "a clock that jumps is refused" {
     field: :seconds,
     ..,
   }
+}
+
+test "the rate of evaporation is what a pool then loses" {
+  weather = Weather {
+    ..each(still, noon, night, Weather { ..still, humidity_percent: 105.0 }),
+    wind_m_per_second: each(0.0, 5.0, 120.0),
+  }
+
+  celsius = each(0.0, 30.0, 100.0)
+  lake = Design { ..design, basin: Basin { ..design.basin, surface_m2: 10_000 } }
+  var pool = Pool.new(lake, Start { ..start, liters: 1400 * 10_000, celsius })
+
+  lost = pool.advance(minute, weather, tariff, idle).ledger.evaporated
+  expect F64(lost).is_near(heat.evaporation_mm_per_hour(weather, celsius) * 10_000.0 / 60.0, 0.5)
+}
+
+test "the rate of evaporation names a number that's out of range" {
+  gale = Weather { ..noon, wind_m_per_second: 121.0 }
+  expect heat.evaporation_mm_per_hour(gale, 30.0) fails OutOfRange { field: :wind_m_per_second, .. }
+  expect heat.evaporation_mm_per_hour(noon, 101.0) fails OutOfRange { field: :start_celsius, .. }
 }
