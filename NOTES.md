@@ -12,7 +12,7 @@
 6. At every speed, the pump runs where its slowed curve meets the resistance of the pipes and the filter, and I pay for just the power on that curve.
 7. A bad reading or valve position is refused and changes nothing. It doesn't bring down the daemon that holds my relays.
 8. A reading within a sensor's small error gives exactly the report that 0 W/m² or 100% would.
-9. No rinse that `season` runs, with its settling run, leaves the pump dry, in a pool whose tap can keep it at its refill mark. A tap can if it replaces a hot day's evaporation within that day.
+9. No rinse that `season` runs, with its settling run, leaves the pump dry, in a pool whose tap can keep it at its refill mark. That holds in my own weather, if my tap replaces its worst day's evaporation within that day, up to the limit that README.md gives.
 10. No number given for a field's label brings down my daemon.
 11. A daemon that sets no speed, fixed power or needed rinse flow needs only recompiling, and gets exactly the reports that it got before the library had them.
 12. `season` never runs the pump blocked.
@@ -41,7 +41,7 @@
 - Electricity may have a negative price, and water may not. Half a cent rounds up. Standing charges and taxes aren't added.
 - `season` opens the tap at the refill warning, and fills a third of the way from that mark to the rim. It never opens it unless a minute's water fits, and puts off a rinse while it's filling. If a rinse is waiting, the refill goes on, while there's room, until the pool can spare 30 seconds of rinsing and the settling run.
 - `season` begins a rinse only in the timer's hours. It lasts three minutes where there's water enough, and otherwise ends, to the second, while there's still enough above the skimmer for its whole settling run. That begins a refill at once, even with no warning, and a filter that's still full is rinsed again after it. A rinse and its settling run count once, if either sends water to waste.
-- Together they leave at least 3 liters above the skimmer, and a minute's evaporation at 1 mm an hour. If the tap gives under 1 mm an hour, they also leave 12 hours of what the tap lacks of that, so up to 12 mm. A pool that can't spare a second's rinsing and the settling run beyond this, even when it's full, is never rinsed.
+- Together they leave at least 3 liters above the skimmer, and a minute's evaporation at the rate that README.md gives, which goes by every minute of the season, whatever the timer. If the tap gives less than that rate, they also leave 12 hours of what it lacks. A pool that can't spare a second's rinsing and the settling run beyond this, even when it's full, is never rinsed.
 - A settling run begins as its rinse ends, however short that was, and lasts 30 seconds, even past the timer's hours. A rinse that couldn't begin has none. It runs at full speed from the skimmer to waste, with the roof shut, and the tap may be open. The rest of that minute goes by the timer, and no rinse begins before the next.
 - A timer's speed is written in digits alone, so `@+70` and `@ 70` are mistyped, and `@070` is 70. Where spans overlap, the fastest wins. `season` rinses and settles at full speed, and then returns to the timer's.
 - `season` opens the roof when the sun is worth it and the flow that way is at least a quarter of the flow without it, at that moment's speed and with the filter as it then is. Otherwise filtering goes on with the roof shut.

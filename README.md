@@ -19,6 +19,8 @@ Put your own pool in hosts/c/farmhouse.h, and your own weather and prices in hos
 
 A full filter is rinsed for three minutes. That stirs up its sand, and the first water through it would cloud the pool. So a settling run follows at once: 30 seconds of pumping to waste, even if the timer's hours are over. At the farmhouse, that takes about 105 liters. The table counts the two as one rinse, and includes the water and electricity of both. A rinse ends sooner if the two would uncover the skimmer, and a pool that can never spare the water to settle isn't rinsed at all.
 
+A rinse also leaves water for evaporation, and `season` works out how much from your weather. It allows for the fastest that any minute of the season would evaporate water at 30 °C, rounded up to a tenth of a millimeter an hour, and at least 1. In the made-up summer, that's 1.1. So no rinse leaves the pump dry, if your tap replaces its worst day's evaporation within that day. The limit is 12 hours at that rate: water above 30 °C, or a longer spell of your worst weather, can take more. And the tap otherwise waits for the refill mark, so a slow one needs that mark high enough to last through such weather.
+
 ## Try a speed
 End a span with `@` and a speed from 20 to 100%. Without one it's 100, and where spans overlap, the fastest wins.
 
@@ -61,6 +63,8 @@ To slow the pump, add `.speed_percent = 70` to the controls. The library never c
 
 Your own daemon gets a settling run only by asking for one. After a rinse, run the pump for 30 seconds with `.filter_valve = pool_FilterValve_waste`, and end the rinse while there's still water for that, as season.c does.
 
+`pool_evaporation_mm_per_hour(&noon, 30)` says how fast that weather would evaporate water at 30 °C, with no need for a pool.
+
 The library allocates nothing, and uses no clock, file or thread. Use a pool from one thread at a time. To carry on after a restart, or to try a timer from today, make a new pool from a report's `liters`, `celsius` and `dust`. Its totals then begin at zero, and fractions of a liter are dropped. So keep one pool between calls: if it's made anew every minute, the farmhouse's level never falls. `new` refuses over 1,000 tonnes of dust, even from a report.
 
 It's a model for comparing timers, and hasn't been calibrated against a real pool. It leaves out chlorine, algae, swimmers, covers and ice, so "clear" only means free of dust.
@@ -76,11 +80,11 @@ These hold for every call of the library that returns. None of them covers `seas
 - **Flow.** While the pump is on and has suction, its pressure and power are on the curve for its speed, at the reported flow. It takes all of that curve's shutoff power when blocked, and half when dry. A closed valve, or a roof that's too high for that speed, blocks it. Otherwise its pressure is what the pipes, the filter and the roof need, to within a thousandth of a pascal. That last part isn't proved if the pump reaches the roof with less than that to spare, or if the filter's dust is below zero or over 100,000 tonnes.
 - **Warnings.** The refill warning is on exactly when the level is below its mark, and so whenever any intake is dry. One call can bring both the warning and the loss of suction. The rinse warning is on exactly when the filter holds its capacity or more.
 - **Cost.** Each step counts the pump's power for the whole of that step, however the valves are set. No electricity is used while the pump is off, and no tap water while the tap is shut. Each joule and liter is charged at the price given in that call, and the totals are right to the nearest cent.
-- **Bad readings.** `advance` refuses exactly those times, readings, prices, speeds and valve positions that are out of range, including NaN, and then changes nothing. `new` refuses exactly those designs and starts that are out of range.
-- **A sensor's small errors.** Sunshine from -30 to 0 W/m² does exactly what 0 would, and humidity from 100 to 105% does exactly what 100 would.
+- **Bad readings.** `advance` refuses exactly those times, readings, prices, speeds and valve positions that are out of range, including NaN, and then changes nothing. `new` refuses exactly those designs and starts that are out of range, and `evaporation_mm_per_hour` exactly those readings and temperatures.
+- **A sensor's small errors.** Sunshine from -30 to 0 W/m² does exactly what 0 would, and humidity from 100 to 105% does exactly what 100 would. For `evaporation_mm_per_hour`, that's only tested.
 - **Labels.** `pool_Field_label` gives each field's name for its number, and "unknown" for any other 64-bit number.
 
-It's also proved that `new`, `report` and `pool_Field_label` never panic, and that `advance` comes to an end, and can only panic at the first two checks below.
+It's also proved that `new`, `report`, `evaporation_mm_per_hour` and `pool_Field_label` never panic, and that `advance` comes to an end, and can only panic at the first two checks below.
 
 ## What's checked at run time
 These would abort the process:
@@ -95,4 +99,6 @@ tests/plain_pool.tests compares the dust, heat, liters and electricity with a se
 
 That a daemon from before speeds gets exactly its old reports is only tested. hosts/c/old_daemon.c has to print, to the last bit, what it did with the library of that time.
 
-The C programs are only tested too. test/hosts.sh builds and runs them, and needs farmhouse.h as it's committed. It also runs the season on 123 other pools, of which 64 can't spare a whole rinse at their refill mark, and 24 have timers with speeds. In those, no tap water may overflow, no pump may run dry or blocked, no rinse may be slowed or end early with water to spare, and each has to be counted once. Each has to be followed at once by its whole settling run, and nothing else may send water to waste. The roof has to be open just when the sun and the flow are enough, and the hours that were too slow for it have to be right. No full filter may wait two days, unless the pool holds too little above its skimmer for a second's rinsing and a settling run. One more pool has a tap that falls behind on hot days. Others run for ten minutes from every liter of level, so that rinses of every length are settled. hosts/c/settling_tests.c checks the farmhouse's settling runs to the second and the liter. hosts/c/season.txt is the program's own output, so it only shows that something has changed.
+The C programs are only tested too. test/hosts.sh builds and runs them, and needs farmhouse.h as it's committed. It also runs the season on 123 other pools, of which 64 can't spare a whole rinse at their refill mark, and 24 have timers with speeds. In those, no tap water may overflow, no pump may run dry or blocked, no rinse may be slowed or end early with water to spare, and each has to be counted once. Each has to be followed at once by its whole settling run, and nothing else may send water to waste. The roof has to be open just when the sun and the flow are enough, and the hours that were too slow for it have to be right. No full filter may wait two days, unless the pool holds too little above its skimmer for a second's rinsing and a settling run. If a refill can stop short of that much, it has to be rinsed within two days, but may stay full. One more pool has a tap that falls behind on hot days. Others run for ten minutes from every liter of level, so that rinses of every length are settled. hosts/c/settling_tests.c checks the farmhouse's settling runs to the second and the liter. hosts/c/season.txt is the program's own output, so it only shows that something has changed.
+
+hosts/c/own_summer_tests.c runs 30 small pools in drawn winds, each with a tap that only just replaces its worst day's evaporation, and no pump may run dry.

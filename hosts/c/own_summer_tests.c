@@ -53,12 +53,14 @@ static pool_Weather weather_at(int day, double hour);
 static struct Summer {
   // A spell of wind comes at the same time each week. Its hours count from the start of the week.
   double wind_m_per_second, wind_from_hour, wind_hours;
+  bool is_muggy;
 } summer;
 
 static pool_Weather weather_at(int day, double hour) {
   pool_Weather weather = made_up_weather_at(day, hour);
   double into_spell = day % 7 * 24 + hour - summer.wind_from_hour;
   if (into_spell >= 0 && into_spell < summer.wind_hours) weather.wind_m_per_second = summer.wind_m_per_second;
+  if (summer.is_muggy) weather.air_celsius = 28, weather.humidity_percent = 90;
   return weather;
 }
 
@@ -114,7 +116,19 @@ static void test_no_rinse_leaves_the_pump_dry(void) {
   }
 }
 
+static void test_peak_evaporation(void) {
+  use_farmhouse();
+  expect(find_peak_mm_per_hour() == 1.1, "the made-up summer's 1.093 mm an hour wasn't rounded up");
+  summer = (struct Summer){.wind_m_per_second = 5, .wind_from_hour = 3 * 24, .wind_hours = 24};
+  expect(find_peak_mm_per_hour() == 1.9, "a windy day's 1.893 mm an hour wasn't rounded up");
+  summer = (struct Summer){.wind_m_per_second = 10, .wind_from_hour = 23.98, .wind_hours = 0.01};
+  expect(find_peak_mm_per_hour() == 3.5, "3.42 mm an hour, in just the last minute of a day, wasn't allowed for");
+  summer = (struct Summer){.is_muggy = true};
+  expect(find_peak_mm_per_hour() == 1, "a muggy summer didn't get 1 mm an hour");
+}
+
 int main(void) {
   srand48(1);
   test_no_rinse_leaves_the_pump_dry();
+  test_peak_evaporation();
 }

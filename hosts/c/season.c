@@ -19,10 +19,10 @@ enum { SEASON_DAYS = 153, SWIM_HOUR = 17, WARM_CELSIUS = 26 };
 enum { RINSE_SECONDS = 3 * MINUTE, WORTHWHILE_RINSE_SECONDS = 30, SETTLE_SECONDS = 30 };
 enum { MIN_SPEED = 20, FULL_SPEED = 100 };
 
-// ---- The summer. Replace this part with your own records. ----
+// A rinse allows for water this warm to evaporate in the season's worst weather, for this long.
+enum { PEAK_CELSIUS = 30, PEAK_HOURS = 12 };
 
-// The most evaporation that a rinse allows for, and how much of a day that may last.
-static const double peak_evaporation_mm_per_hour = 1, hot_hours = 12;
+// ---- The summer. Replace this part with your own records. ----
 
 static pool_Weather weather_at(int day, double hour) {
   double midsummer = sin(M_PI * (day + 25) / 215);
@@ -70,6 +70,12 @@ static double flow_m3h(pool_Pool *pool, pool_Controls controls, bool roof_open) 
   return advance(pool, 0, &(pool_Weather){0}, &(pool_Tariff){0}, &controls).pump.flow_m3h;
 }
 
+static double evaporation_mm_per_hour(const pool_Weather *weather, double celsius) {
+  pool_F64OrOutOfRange result = pool_evaporation_mm_per_hour(weather, celsius);
+  if (result.kind == pool_F64OrOutOfRange_failed) refused(result.failed);
+  return result.ok;
+}
+
 // ---- The daemon ----
 
 typedef struct {
@@ -78,6 +84,7 @@ typedef struct {
 
 typedef struct {
   Timer timer;
+  double peak_mm_per_hour;  // The evaporation that a rinse allows for.
   int rinse_seconds_left;
   int settle_seconds_left;  // These are owed from a rinse's first second, and run once it's over.
   bool is_rinse_counted;
@@ -106,13 +113,26 @@ static bool should_fill(bool was_filling, const pool_Report *last) {
   return has_room_for_a_minute_of_tap(last) && (last->warnings.refill || (was_filling && last->level_mm < top_up_mm));
 }
 
+// The fastest evaporation in any minute of the season, rounded up to a tenth, and at least 1.
+static double find_peak_mm_per_hour(void) {
+  double peak = 1;
+  for (int day = 0; day < SEASON_DAYS; day++) {
+    for (int minute = 0; minute < DAY / MINUTE; minute++) {
+      pool_Weather weather = weather_at(day, minute / 60.0);
+      peak = fmax(peak, evaporation_mm_per_hour(&weather, PEAK_CELSIUS));
+    }
+  }
+
+  return ceil(peak * 10) / 10;
+}
+
 // What has to be left above the skimmer for the evaporation of this second and of the minute until the tap can open,
 // and for a hot day if the tap can fall behind.
-static double reserve_liters(void) {
-  double evaporation_per_hour = peak_evaporation_mm_per_hour * farmhouse.basin.surface_m2;
+static double reserve_liters(const Daemon *daemon) {
+  double evaporation_per_hour = daemon->peak_mm_per_hour * farmhouse.basin.surface_m2;
   double shortfall_per_hour = fmax(evaporation_per_hour - farmhouse.tap_liters_per_minute * 60, 0);
   double rounding = 3;  // Waste, evaporation and tap water are in whole liters, so each can be one out.
-  return evaporation_per_hour * (1 + MINUTE) / HOUR + shortfall_per_hour * hot_hours + rounding;
+  return evaporation_per_hour * (1 + MINUTE) / HOUR + shortfall_per_hour * PEAK_HOURS + rounding;
 }
 
 // A speed of 0 turns the pump off. The roof is left shut here, since opening it takes a look at the flow.
@@ -132,7 +152,7 @@ static bool can_rinse_for(int seconds, pool_Pool *pool, const Daemon *daemon, co
   double settling_m3h = flow_m3h(pool, controls_of(daemon, pool_FilterValve_waste, FULL_SPEED), false);
   double to_waste = (rinsing_m3h * seconds + settling_m3h * SETTLE_SECONDS) * 1000 / HOUR;
   int64_t above_skimmer = last->liters - farmhouse.basin.skimmer_mm * farmhouse.basin.surface_m2;
-  return above_skimmer - to_waste >= reserve_liters();
+  return above_skimmer - to_waste >= reserve_liters(daemon);
 }
 
 static bool is_rinsing_or_settling(const Daemon *daemon) {
@@ -216,11 +236,11 @@ static void print_missed_sun(int hours) {
   printf("  The pump was too slow for the roof during %d hour%s of useful sun.\n", hours, hours == 1 ? "" : "s");
 }
 
-static void try_timer(const char *name, int name_width, Timer timer) {
+static void try_timer(const char *name, int name_width, Timer timer, double peak_mm_per_hour) {
   pool_PoolOrOutOfRange made = pool_Pool_new(&farmhouse, &first_of_may);
   if (made.kind == pool_PoolOrOutOfRange_failed) refused(made.failed);
 
-  Daemon daemon = {.timer = timer};
+  Daemon daemon = {.timer = timer, .peak_mm_per_hour = peak_mm_per_hour};
   pool_Report report = pool_Pool_report(&made.ok);
   int clear_days = 0, warm_days = 0;
   double celsius_total = 0;
@@ -298,6 +318,8 @@ int main(int argc, char **argv) {
          WARM_CELSIUS);
   printf("%-*s %6s %6s %7s %6s %7s %7s %7s %7s\n", name_width, "pump hours", "clear", "warm", "mean C", "kWh", "EUR",
          "rinses", "tap L", "EUR");
-  for (int i = 0; i < count; i++) try_timer(names[i], name_width, read_timer(names[i]));
+
+  double peak_mm_per_hour = find_peak_mm_per_hour();
+  for (int i = 0; i < count; i++) try_timer(names[i], name_width, read_timer(names[i]), peak_mm_per_hour);
   return 0;
 }

@@ -6,6 +6,9 @@
 
 #include "variable_farmhouse.h"
 
+// The evaporation that a rinse allows for in the made-up summer.
+static const double summer_peak_mm_per_hour = 1.1;
+
 // What has been seen of the season so far.
 static struct Seen {
   int64_t seconds, seconds_unrinsed, seconds_of_missed_sun;
@@ -32,10 +35,16 @@ static double settling_liters_per_second(void) {
 // That's a second of rinsing, 30 of settling, a hot minute's evaporation and 4 liters to spare.
 static bool is_enough_to_rinse(int64_t liters) {
   pool_Basin basin = farmhouse.basin;
-  return liters - basin.skimmer_mm * basin.surface_m2 >= 31 * settling_liters_per_second() + basin.surface_m2 / 60.0 + 4;
+  double evaporated = summer_peak_mm_per_hour * basin.surface_m2 / 60;
+  return liters - basin.skimmer_mm * basin.surface_m2 >= 31 * settling_liters_per_second() + evaporated + 4;
 }
 
 static bool can_ever_rinse(void) { return is_enough_to_rinse(farmhouse.basin.rim_mm * farmhouse.basin.surface_m2); }
+
+// A refill may stop a minute's water below the rim. Where that's too little, one rinse can't always follow another.
+static bool can_rinse_after_any_refill(void) {
+  return is_enough_to_rinse(farmhouse.basin.rim_mm * farmhouse.basin.surface_m2 - farmhouse.tap_liters_per_minute);
+}
 
 static bool has_room_for_tap(const pool_Report *report) {
   return farmhouse.basin.rim_mm * farmhouse.basin.surface_m2 - report->liters >= farmhouse.tap_liters_per_minute;
@@ -110,6 +119,7 @@ static pool_ReportOrOutOfRange watched_advance(pool_Pool *pool, int64_t seconds,
   pool_Report now = result.ok;
   seen.seconds += seconds;
   seen.seconds_unrinsed = now.warnings.rinse_filter ? seen.seconds_unrinsed + seconds : 0;
+  if (now.ledger.waste > before.ledger.waste && !can_rinse_after_any_refill()) seen.seconds_unrinsed = 0;
   expect(now.ledger.overflow - before.ledger.overflow <= now.ledger.rain - before.ledger.rain,
          "tap water went over the rim");
   expect(seen.seconds_unrinsed < 2 * DAY || !can_ever_rinse(), "a full filter wasn't rinsed for two days");
@@ -130,7 +140,7 @@ static void watch_season(const char *timer) {
   FILE *row = tmpfile();
   expect(row && dup2(fileno(row), STDOUT_FILENO) >= 0, "the row couldn't be captured");
   seen = (struct Seen){0};
-  try_timer(timer, 0, read_timer(timer));
+  try_timer(timer, 0, read_timer(timer), summer_peak_mm_per_hour);
   fflush(stdout);
   rewind(row);
 
@@ -248,7 +258,7 @@ static void watch_every_level(const char *timer, int64_t most_liters) {
     expect(made.kind == pool_PoolOrOutOfRange_ok, "the pool was refused");
 
     seen = (struct Seen){0};
-    Daemon daemon = {.timer = read_timer(timer)};
+    Daemon daemon = {.timer = read_timer(timer), .peak_mm_per_hour = summer_peak_mm_per_hour};
     pool_Report report = pool_Pool_report(&made.ok);
     for (int minute = -1; minute < 9; minute++) run_minute(&made.ok, &daemon, 80, 15 * 60 + minute, &report);
 

@@ -59,7 +59,7 @@ static Daemon record_season(const char *timer) {
   EXPECT(made.kind == pool_PoolOrOutOfRange_ok);
 
   run_count = 0;
-  Daemon daemon = {.timer = read_timer(timer)};
+  Daemon daemon = {.timer = read_timer(timer), .peak_mm_per_hour = find_peak_mm_per_hour()};
   pool_Report report = pool_Pool_report(&made.ok);
   for (int day = 0; day < SEASON_DAYS; day++) {
     for (int minute = 0; minute < DAY / MINUTE; minute++) run_minute(&made.ok, &daemon, day, minute, &report);
