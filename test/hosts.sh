@@ -115,3 +115,8 @@ columns() {
 test "$(season_with 's/surface_m2 = 32/surface_m2 = 12/; s/1400 \* 32/1400 * 12/; s/1350/1330/
                      s/grams = 200/grams = 190/; s/per_minute = 15/per_minute = 0.23/' 10-18 \
   's/wind_m_per_second = /&day % 7 == 3 ? 5 : /' | columns '$2, $3, $6, $7, $8')" = '153 133 132.15 4 19989'
+
+# The second timer takes less from the tap, but only because it leaves the pool lower.
+test "$(dist/season 10-18@56 | columns '$8, $10, $11')" = '37950 38328 68.99'
+test "$(dist/season 10-18@57 | columns '$8, $10, $11')" = '36855 38447 69.20'
+test "$(season_with 's/1400/1000/' 10-18 | columns '$8, $10, $11' | head -1)" = '50895 39053 70.30'
