@@ -60,7 +60,7 @@ dist/season_tests
 compile settling_tests
 dist/settling_tests
 
-sed '/^static/s/ weather_at(/ made_up_weather_at(/' hosts/c/season.c >dist/season_without_summer.c
+sed -E '/^static/s/(weather|tariff)_at/made_up_&/' hosts/c/season.c >dist/season_without_summer.c
 compile own_summer_tests
 dist/own_summer_tests
 

@@ -1,7 +1,8 @@
-// Runs season.c as an owner would, with drawn weather and pools, and compares what it prints with what happened.
+// Runs season.c as an owner would, in drawn summers and pools, and compares what it prints with what happened.
 #include <math.h>
 #include <stdio.h>
 #include <stdlib.h>
+#include <string.h>
 #include <unistd.h>
 
 #include "variable_farmhouse.h"
@@ -10,6 +11,7 @@
 static struct Seen {
   int64_t seconds;
   pool_Report report;
+  pool_Tariff tariff;
   int64_t evaporated_today, most_evaporated_in_a_day;
 } seen;
 
@@ -39,11 +41,13 @@ static pool_ReportOrOutOfRange watched_advance(pool_Pool *pool, int64_t seconds,
   watch_evaporation(&before, &result.ok);
   seen.seconds += seconds;
   seen.report = result.ok;
+  seen.tariff = *tariff;
   return result;
 }
 
-// test/hosts.sh writes this copy of season.c, in which the definition of weather_at has another name.
+// test/hosts.sh writes this copy of season.c, in which the definitions of these two have other names.
 static pool_Weather weather_at(int day, double hour);
+static pool_Tariff tariff_at(int day, int hour);
 #define pool_Pool_advance watched_advance
 #define main season_main
 #include "season_without_summer.c"
@@ -54,6 +58,8 @@ static struct Summer {
   // A spell of wind comes at the same time each week. Its hours count from the start of the week.
   double wind_m_per_second, wind_from_hour, wind_hours;
   bool is_muggy;
+  double drizzle_mm_per_hour;
+  int64_t water_price_rise_per_hour;
 } summer;
 
 static pool_Weather weather_at(int day, double hour) {
@@ -61,7 +67,14 @@ static pool_Weather weather_at(int day, double hour) {
   double into_spell = day % 7 * 24 + hour - summer.wind_from_hour;
   if (into_spell >= 0 && into_spell < summer.wind_hours) weather.wind_m_per_second = summer.wind_m_per_second;
   if (summer.is_muggy) weather.air_celsius = 28, weather.humidity_percent = 90;
+  weather.rain_mm_per_hour += summer.drizzle_mm_per_hour;
   return weather;
+}
+
+static pool_Tariff tariff_at(int day, int hour) {
+  pool_Tariff tariff = made_up_tariff_at(day, hour);
+  tariff.water_per_m3 += summer.water_price_rise_per_hour * (day * 24 + hour);
+  return tariff;
 }
 
 // Fills `seen` and `table`.
@@ -127,8 +140,34 @@ static void test_peak_evaporation(void) {
   expect(find_peak_mm_per_hour() == 1, "a muggy summer didn't get 1 mm an hour");
 }
 
+// Some of these pools start so low, in so much rain, that they gain water over the season.
+static void test_net_water_is_what_was_lost(void) {
+  int gains = 0, overflows = 0;
+  for (int i = 0; i < 30; i++) {
+    use_farmhouse();
+    summer.drizzle_mm_per_hour = draw(0, 50) / 100.0;
+    summer.water_price_rise_per_hour = draw(-49, 1000);
+    first_of_may.liters = draw(0, 1500 * 32);
+    run_season(i % 2 ? "10-18" : "0-8@50");
+
+    long long liters;
+    double euros;
+    pool_Ledger ledger = seen.report.ledger;
+    int found = sscanf(table, "%*[^\n] %*[^\n] %*s %*d %*d %*f %*f %*f %*d %*d %*f %lld %lf", &liters, &euros);
+    expect(found == 2 && liters == ledger.evaporated + ledger.overflow + ledger.waste - ledger.rain,
+           "the row doesn't end in what evaporated, overflowed and went to waste, less the rain");
+    expect(llabs(llround(euros * 100) * 1000000 - liters * seen.tariff.water_per_m3) <= 500000,
+           "the net liters weren't priced at the last price, to the nearest cent");
+    gains += liters < 0;
+    overflows += ledger.overflow > 0;
+  }
+
+  expect(gains > 0 && overflows > 0, "no pool gained water, or none overflowed");
+}
+
 int main(void) {
   srand48(1);
   test_no_rinse_leaves_the_pump_dry();
   test_peak_evaporation();
+  test_net_water_is_what_was_lost();
 }
