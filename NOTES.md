@@ -18,6 +18,7 @@
 12. `season` never runs the pump blocked.
 13. After a rinse, `season` sends no water back to the pool until it has settled the sand.
 14. `season` sends water to waste only to rinse or to settle.
+15. A row's net liters are exactly what evaporated, overflowed and went to waste, less the rain.
 
 ## Other rules
 - The pump has suction while any open intake is covered, even if another open one is dry.
@@ -46,3 +47,4 @@
 - A timer's speed is written in digits alone, so `@+70` and `@ 70` are mistyped, and `@070` is 70. Where spans overlap, the fastest wins. `season` rinses and settles at full speed, and then returns to the timer's.
 - `season` opens the roof when the sun is worth it and the flow that way is at least a quarter of the flow without it, at that moment's speed and with the filter as it then is. Otherwise filtering goes on with the roof shut.
 - If too little flow kept the roof shut for an hour or more of useful sun, a line says so in whole hours, rounded down, as "1 hour" or "466 hours". It follows any line about a dry pump. Time when the pump is off, rinsing, settling or dry doesn't count.
+- The net liters are priced as in the season's last hour, to the nearest cent. Half a cent rounds up, so -4.5 cents is -0.04.

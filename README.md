@@ -9,11 +9,13 @@ A library for C that models a farmhouse pool, so that a pump timer can be tried 
 Each argument is a timer, which is run minute by minute through a made-up summer in inland Spain. A season takes about 40 ms.
 
     Of 153 days at 17:00, how many were clear, and how many were 26 C or warmer:
-    pump hours    clear   warm  mean C    kWh     EUR  rinses   tap L     EUR
-    0-24            151    113    27.7   2482  345.09       7   39465   71.04
-    10-18           141    108    27.4    797  131.30       7   38100   68.58
-    0-8             143     39    23.7    852   76.70       7   26445   47.60
-    4-8,14-18       142     87    25.9    823   91.08       7   33585   60.45
+    pump hours    clear   warm  mean C    kWh     EUR  rinses   tap L     EUR   net L     EUR
+    0-24            151    113    27.7   2482  345.09       7   39465   71.04   40393   72.71
+    10-18           141    108    27.4    797  131.30       7   38100   68.58   39061   70.31
+    0-8             143     39    23.7    852   76.70       7   26445   47.60   27954   50.32
+    4-8,14-18       142     87    25.9    823   91.08       7   33585   60.45   34440   61.99
+
+Compare timers' water by the last two columns. `net L` is the tap's liters, plus the pool's at the start, less the pool's at the end, so a timer gains nothing by leaving the pool low. That's what evaporated, overflowed and went to waste, less the rain, and it may be negative. Its euros are at the season's last price for water.
 
 Put your own pool in hosts/c/farmhouse.h, and your own weather and prices in hosts/c/season.c. If your pump runs dry, a line under that timer says for how long.
 
@@ -26,11 +28,11 @@ End a span with `@` and a speed from 20 to 100%. Without one it's 100, and where
 
     dist/season 10-18 10-18@70 0-7@50,10-18@70 10-18@50
 
-    pump hours       clear   warm  mean C    kWh     EUR  rinses   tap L     EUR
-    10-18              141    108    27.4    797  131.30       7   38100   68.58
-    10-18@70           132    108    27.3    286   47.13       7   38085   68.55
-    0-7@50,10-18@70    141    107    27.3    411   58.38       7   37935   68.28
-    10-18@50           133     41    23.7    143   23.61       7   26520   47.74
+    pump hours       clear   warm  mean C    kWh     EUR  rinses   tap L     EUR   net L     EUR
+    10-18              141    108    27.4    797  131.30       7   38100   68.58   39061   70.31
+    10-18@70           132    108    27.3    286   47.13       7   38085   68.55   38891   70.00
+    0-7@50,10-18@70    141    107    27.3    411   58.38       7   37935   68.28   38881   69.99
+    10-18@50           133     41    23.7    143   23.61       7   26520   47.74   27949   50.31
       The pump was too slow for the roof during 1220 hours of useful sun.
 
 At 70%, the same hours cost EUR 47.13 in place of 131.30, and lose 9 clear days. Adding the cheap night hours at 50% wins those back, and still saves over half. But 50% by day is too slow for the roof, so the pool stays cool: `season` only opens the roof if that leaves at least a quarter of the flow. It always rinses and settles at full speed.
@@ -101,4 +103,4 @@ That a daemon from before speeds gets exactly its old reports is only tested. ho
 
 The C programs are only tested too. test/hosts.sh builds and runs them, and needs farmhouse.h as it's committed. It also runs the season on 123 other pools, of which 64 can't spare a whole rinse at their refill mark, and 24 have timers with speeds. In those, no tap water may overflow, no pump may run dry or blocked, no rinse may be slowed or end early with water to spare, and each has to be counted once. Each has to be followed at once by its whole settling run, and nothing else may send water to waste. The roof has to be open just when the sun and the flow are enough, and the hours that were too slow for it have to be right. No full filter may wait two days, unless the pool holds too little above its skimmer for a second's rinsing and a settling run. If a refill can stop short of that much, it has to be rinsed within two days, but may stay full. One more pool has a tap that falls behind on hot days. Others run for ten minutes from every liter of level, so that rinses of every length are settled. hosts/c/settling_tests.c checks the farmhouse's settling runs to the second and the liter. hosts/c/season.txt is the program's own output, so it only shows that something has changed.
 
-hosts/c/own_summer_tests.c runs 30 small pools in drawn winds, each with a tap that only just replaces its worst day's evaporation, and no pump may run dry.
+hosts/c/own_summer_tests.c runs 30 small pools in drawn winds, each with a tap that only just replaces its worst day's evaporation, and no pump may run dry. It checks the net liters and their price in 30 seasons with drawn rain, prices and starting levels.

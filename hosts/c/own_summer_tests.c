@@ -165,9 +165,16 @@ static void test_net_water_is_what_was_lost(void) {
   expect(gains > 0 && overflows > 0, "no pool gained water, or none overflowed");
 }
 
+static void test_half_cents(void) {
+  use_farmhouse();
+  expect(euros_for_water(25) == 0.05 && euros_for_water(-25) == -0.04, "half a cent wasn't rounded up");
+  expect(euros_for_water(-1) == 0 && !signbit(euros_for_water(-1)), "a liter gained wouldn't print as 0.00");
+}
+
 int main(void) {
   srand48(1);
   test_no_rinse_leaves_the_pump_dry();
   test_peak_evaporation();
   test_net_water_is_what_was_lost();
+  test_half_cents();
 }

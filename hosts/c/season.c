@@ -236,6 +236,12 @@ static void print_missed_sun(int hours) {
   printf("  The pump was too slow for the roof during %d hour%s of useful sun.\n", hours, hours == 1 ? "" : "s");
 }
 
+// At the season's last price. Half a cent rounds up, as it does in the library.
+static double euros_for_water(int64_t liters) {
+  int64_t millionths_of_a_cent = liters * tariff_at(SEASON_DAYS - 1, 23).water_per_m3;
+  return floor((millionths_of_a_cent + 500000) / 1e6) / 100;
+}
+
 static void try_timer(const char *name, int name_width, Timer timer, double peak_mm_per_hour) {
   pool_PoolOrOutOfRange made = pool_Pool_new(&farmhouse, &first_of_may);
   if (made.kind == pool_PoolOrOutOfRange_failed) refused(made.failed);
@@ -255,9 +261,11 @@ static void try_timer(const char *name, int name_width, Timer timer, double peak
     }
   }
 
-  printf("%-*s %6d %6d %7.1f %6.0f %7.2f %7d %7lld %7.2f\n", name_width, name, clear_days, warm_days,
+  // The tap's liters alone would flatter a timer that happens to leave the pool low.
+  int64_t net_liters = report.ledger.tap + report.ledger.start - report.liters;
+  printf("%-*s %6d %6d %7.1f %6.0f %7.2f %7d %7lld %7.2f %7lld %7.2f\n", name_width, name, clear_days, warm_days,
          celsius_total / SEASON_DAYS, report.cost.kwh, report.cost.electricity / 100.0, daemon.rinses,
-         (long long)report.ledger.tap, report.cost.water / 100.0);
+         (long long)report.ledger.tap, report.cost.water / 100.0, (long long)net_liters, euros_for_water(net_liters));
   print_pump_trouble(report.pump_time);
   print_missed_sun(daemon.seconds_too_slow_for_roof / HOUR);
   pool_drop_Pool(&made.ok);
@@ -316,8 +324,8 @@ int main(int argc, char **argv) {
 
   printf("Of %d days at %d:00, how many were clear, and how many were %d C or warmer:\n", SEASON_DAYS, SWIM_HOUR,
          WARM_CELSIUS);
-  printf("%-*s %6s %6s %7s %6s %7s %7s %7s %7s\n", name_width, "pump hours", "clear", "warm", "mean C", "kWh", "EUR",
-         "rinses", "tap L", "EUR");
+  printf("%-*s %6s %6s %7s %6s %7s %7s %7s %7s %7s %7s\n", name_width, "pump hours", "clear", "warm", "mean C", "kWh",
+         "EUR", "rinses", "tap L", "EUR", "net L", "EUR");
 
   double peak_mm_per_hour = find_peak_mm_per_hour();
   for (int i = 0; i < count; i++) try_timer(names[i], name_width, read_timer(names[i]), peak_mm_per_hour);

@@ -145,7 +145,7 @@ static void watch_season(const char *timer) {
   rewind(row);
 
   int rinses, hours = 0;
-  expect(fscanf(row, "%*s %*d %*d %*f %*f %*f %d %*d %*f", &rinses) == 1 && rinses == seen.rinses,
+  expect(fscanf(row, "%*s %*d %*d %*f %*f %*f %d %*d %*f %*d %*f", &rinses) == 1 && rinses == seen.rinses,
          "the row doesn't count once each rinse that sent water to waste");
   bool has_line = fscanf(row, " The pump was too slow for the roof during %d", &hours) == 1;
   expect(has_line == (seen.seconds_of_missed_sun >= HOUR) && hours == seen.seconds_of_missed_sun / HOUR,
