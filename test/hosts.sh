@@ -70,8 +70,7 @@ season_with() {
   mkdir -p dist/own
   sed "${3-}" hosts/c/season.c >dist/own/season.c
   sed "$1" hosts/c/farmhouse.h >dist/own/farmhouse.h
-  cc -O2 -iquote dist/c dist/own/season.c dist/c/libpool.a -lm -o dist/own/season
-  dist/own/season "$2"
+  cc -O2 -iquote dist/c dist/own/season.c dist/c/libpool.a -lm -o dist/own/season && dist/own/season "$2"
 }
 
 # A pool that's 20 cm shallower needs the farmhouse's 7 rinses, and within 5% of its 38,100 liters.
@@ -120,3 +119,18 @@ test "$(season_with 's/surface_m2 = 32/surface_m2 = 12/; s/1400 \* 32/1400 * 12/
 test "$(dist/season 10-18@56 | columns '$8, $10, $11')" = '37950 38328 68.99'
 test "$(dist/season 10-18@57 | columns '$8, $10, $11')" = '36855 38447 69.20'
 test "$(season_with 's/1400/1000/' 10-18 | columns '$8, $10, $11' | head -1)" = '50895 39053 70.30'
+
+# Expects no table for that pool, and an error that has that text in it.
+is_refused() {
+  if season_with "$1" 10-18 >dist/table.txt 2>dist/refusal.txt; then
+    echo "hosts.sh: $2 wasn't refused" >&2
+    exit 1
+  fi
+
+  test ! -s dist/table.txt
+  grep -qF "$2" dist/refusal.txt
+}
+
+is_refused 's/m2 = 32/m2 = 13.75/; s/1400 \* 32/1400 * 13.75/' 'surface_m2 = 13.75'
+is_refused 's/1320/1320.5/' 'skimmer_mm = 1320.5'
+test "$(season_with 's/m2 = 32/m2 = 14/; s/1400 \* 32/1400 * 14/' 10-18 | columns '$8')" = 19110
