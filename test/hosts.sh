@@ -131,6 +131,14 @@ is_refused() {
   grep -qF "$2" dist/refusal.txt
 }
 
+# Wherever farmhouse.h sets a field that the library has as a whole number, a fraction is refused.
+for field in $(sed -n 's/^  int64_t \([a-z0-9_]*\);.*/\1/p' dist/c/pool.h | sort -u); do
+  if grep -q "\.$field = " hosts/c/farmhouse.h; then is_refused "s/\.$field = /&0.5 + /" "$field = 0.5 +"; fi
+done
+
 is_refused 's/m2 = 32/m2 = 13.75/; s/1400 \* 32/1400 * 13.75/' 'surface_m2 = 13.75'
 is_refused 's/1320/1320.5/' 'skimmer_mm = 1320.5'
 test "$(season_with 's/m2 = 32/m2 = 14/; s/1400 \* 32/1400 * 14/' 10-18 | columns '$8')" = 19110
+
+# A whole number is still whole if it's worked out from fractions.
+test "$(season_with 's/m2 = 32/m2 = 12.8 * 2.5/; s/1320/1320.0/' 10-18)" = "$(dist/season 10-18)"
