@@ -48,3 +48,4 @@
 - `season` opens the roof when the sun is worth it and the flow that way is at least a quarter of the flow without it, at that moment's speed and with the filter as it then is. Otherwise filtering goes on with the roof shut.
 - If too little flow kept the roof shut for an hour or more of useful sun, a line says so in whole hours, rounded down, as "1 hour" or "466 hours". It follows any line about a dry pump. Time when the pump is off, rinsing, settling or dry doesn't count.
 - The net liters are priced as in the season's last hour, to the nearest cent. Half a cent rounds up, so -4.5 cents is -0.04.
+- `season` refuses a fraction by its value, so a surface of `12.8 * 2.5` is accepted. The start is given in liters, so `1400.5 * 32` is accepted too, and runs exactly as written.

@@ -7,6 +7,7 @@
 enum { MINUTE = 60, HOUR = 60 * MINUTE, DAY = 24 * HOUR };
 
 static const pool_Design farmhouse = {
+  // The surface and these heights take whole numbers. With a fraction, season.c won't build.
   .basin = {.surface_m2 = 32, .rim_mm = 1500, .skimmer_mm = 1320, .wall_intake_mm = 1000, .refill_mm = 1350},
   .pump = {.shutoff_kpa = 160, .shutoff_watts = 500, .max_flow_m3h = 20, .max_flow_watts = 900, .fixed_watts = 40},
   .pipes_kpa = 60,
@@ -17,6 +18,7 @@ static const pool_Design farmhouse = {
   .tap_celsius = 18,
 };
 
+// The liters are the starting level in millimeters times the surface, and take a whole number too.
 static const pool_Start first_of_may = {.liters = 1400 * 32, .celsius = 18};
 
 #endif

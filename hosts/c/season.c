@@ -13,7 +13,16 @@
 #include <stdlib.h>
 #include <string.h>
 
+#include "pool.h"
+
+// C would silently drop a fraction where the owner's pool takes a whole number, before the library could refuse it.
+#pragma GCC diagnostic push
+#pragma GCC diagnostic error "-Wfloat-conversion"
+#ifdef __clang__
+#pragma GCC diagnostic error "-Wliteral-conversion"
+#endif
 #include "farmhouse.h"
+#pragma GCC diagnostic pop
 
 enum { SEASON_DAYS = 153, SWIM_HOUR = 17, WARM_CELSIUS = 26 };
 enum { RINSE_SECONDS = 3 * MINUTE, WORTHWHILE_RINSE_SECONDS = 30, SETTLE_SECONDS = 30 };
@@ -43,6 +52,7 @@ static pool_Weather weather_at(int day, double hour) {
 }
 
 // The three periods of Spain's household tariff. The first of May is taken to be a Saturday.
+// Prices are whole numbers, in which 100000 is a euro.
 static pool_Tariff tariff_at(int day, int hour) {
   bool is_cheap = day % 7 < 2 || hour < 8;
   bool is_peak = (hour >= 10 && hour < 14) || (hour >= 18 && hour < 22);
