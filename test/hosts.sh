@@ -142,3 +142,11 @@ test "$(season_with 's/m2 = 32/m2 = 14/; s/1400 \* 32/1400 * 14/' 10-18 | column
 
 # A whole number is still whole if it's worked out from fractions.
 test "$(season_with 's/m2 = 32/m2 = 12.8 * 2.5/; s/1320/1320.0/' 10-18)" = "$(dist/season 10-18)"
+
+without_panels() {
+  season_with 's/area_m2 = 20/area_m2 = 0/' "$1" | columns '$2, $3, $5'
+}
+
+test "$(without_panels 10-18@56)" = '137 41 183'
+test "$(without_panels 10-18@50)" = '133 41 143'
+test "$(without_panels 10-18)" = '147 40 852'
