@@ -38,6 +38,7 @@ static pool_ReportOrOutOfRange watched_advance(pool_Pool *pool, int64_t seconds,
   expect(result.kind == pool_ReportOrOutOfRange_ok, "a call was refused");
   if (seconds == 0) return result;
 
+  expect(!controls->roof_open || result.ok.roof_heat_kwh > before.roof_heat_kwh, "the roof was open for no heat");
   watch_evaporation(&before, &result.ok);
   seen.seconds += seconds;
   seen.report = result.ok;
@@ -171,10 +172,34 @@ static void test_half_cents(void) {
   expect(euros_for_water(-1) == 0 && !signbit(euros_for_water(-1)), "a liter gained wouldn't print as 0.00");
 }
 
+// Every call is watched for a roof that's open in vain. And if sun was missed, a roof within reach has to get it.
+static void test_only_useful_sun_counts(void) {
+  const double areas_m2[] = {20, 0.25, 0};
+  for (int i = 0; i < 18; i++) {
+    use_farmhouse();
+    farmhouse.panels.area_m2 = areas_m2[i % 3];
+    farmhouse.panels.efficiency = draw(0, 10) / 10.0;
+    farmhouse.panels.loss_watts_per_m2_kelvin = draw(1, 100);
+    farmhouse.panels.height_m = draw(0, 12);
+
+    char timer[32];
+    snprintf(timer, sizeof timer, "0-24@%d", (int)draw(20, 100));
+    run_season(timer);
+    bool was_sun_useful = strstr(table, "useful sun") || seen.report.roof_heat_kwh > 0;
+    expect(was_sun_useful || farmhouse.panels.area_m2 == 0 || farmhouse.panels.efficiency < 0.5,
+           "good panels went unused");
+
+    farmhouse.panels.height_m = 0;
+    run_season(timer);
+    expect(was_sun_useful == (seen.report.roof_heat_kwh > 0), "sun was called useful that gives no heat");
+  }
+}
+
 int main(void) {
   srand48(1);
   test_no_rinse_leaves_the_pump_dry();
   test_peak_evaporation();
   test_net_water_is_what_was_lost();
   test_half_cents();
+  test_only_useful_sun_counts();
 }
