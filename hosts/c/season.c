@@ -106,7 +106,7 @@ typedef struct {
 static bool is_roof_worth_it(const pool_Weather *weather, double pool_celsius) {
   double watts_per_m2 = farmhouse.panels.efficiency * weather->sun_watts_per_m2 -
                         farmhouse.panels.loss_watts_per_m2_kelvin * (pool_celsius - weather->air_celsius);
-  return pool_celsius < 30 && watts_per_m2 > 100;
+  return farmhouse.panels.area_m2 > 0 && pool_celsius < 30 && watts_per_m2 > 100;
 }
 
 // A trickle over the roof would all but stop the filtering.
