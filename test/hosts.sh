@@ -150,3 +150,17 @@ without_panels() {
 test "$(without_panels 10-18@56)" = '137 41 183'
 test "$(without_panels 10-18@50)" = '133 41 143'
 test "$(without_panels 10-18)" = '147 40 852'
+
+# Prints a row's rinses and the lines under it, all on one line.
+rinses_with() {
+  season_with "$@" | columns '$7' | tr -d '\n'
+}
+
+test "$(rinses_with 's/per_minute = 15/per_minute = 0.22/' 10-18)" = '3  The filter stayed full for 21 days in a row.'
+test "$(rinses_with 's/per_minute = 15/per_minute = 0.5/' 10-18)" = '7  The filter stayed full for 3 days in a row.'
+test "$(rinses_with 's/per_minute = 15/per_minute = 0.7/' 10-18)" = 7
+test "$(rinses_with 's/1400/1500/; s/1320/1497/; s/1350/1498/' 10-18)" = \
+  '0  The filter stayed full for 119 days in a row.'
+test "$(rinses_with '' 0-0)" = 0
+test "$(rinses_with 's/1400 \* 32/&, .dust.in_filter_grams = 200/' 0-0)" = \
+  '0  The filter stayed full for 153 days in a row.'
