@@ -13,6 +13,7 @@ static struct Seen {
   pool_Report report;
   pool_Tariff tariff;
   int64_t evaporated_today, most_evaporated_in_a_day;
+  int64_t warned_at, longest_warning;  // These are of the rinse warning, in seconds.
 } seen;
 
 // What the last season printed.
@@ -31,6 +32,12 @@ static void watch_evaporation(const pool_Report *before, const pool_Report *now)
   if (seen.evaporated_today > seen.most_evaporated_in_a_day) seen.most_evaporated_in_a_day = seen.evaporated_today;
 }
 
+// A warning lasts from the first report that has it to the first that doesn't, or to the season's last.
+static void watch_rinse_warning(const pool_Report *before, int64_t time) {
+  if (!before->warnings.rinse_filter) seen.warned_at = time;
+  if (time - seen.warned_at > seen.longest_warning) seen.longest_warning = time - seen.warned_at;
+}
+
 static pool_ReportOrOutOfRange watched_advance(pool_Pool *pool, int64_t seconds, const pool_Weather *weather,
                                                const pool_Tariff *tariff, const pool_Controls *controls) {
   pool_Report before = pool_Pool_report(pool);
@@ -41,6 +48,7 @@ static pool_ReportOrOutOfRange watched_advance(pool_Pool *pool, int64_t seconds,
   expect(!controls->roof_open || result.ok.roof_heat_kwh > before.roof_heat_kwh, "the roof was open for no heat");
   watch_evaporation(&before, &result.ok);
   seen.seconds += seconds;
+  watch_rinse_warning(&before, seen.seconds);
   seen.report = result.ok;
   seen.tariff = *tariff;
   return result;
@@ -78,16 +86,27 @@ static pool_Tariff tariff_at(int day, int hour) {
   return tariff;
 }
 
+static void expect_line_if_filter_stayed_full(void) {
+  char expected[100];
+  int days = seen.longest_warning / DAY;
+  snprintf(expected, sizeof expected, "\n  The filter stayed full for %d days in a row.\n", days);
+  const char *line = strstr(table, "\n  The filter");
+  expect(days >= 2 ? line && !strcmp(line, expected) : !line,
+         "the last line doesn't say just when, and how long, the filter stayed full");
+}
+
 // Fills `seen` and `table`.
 static void run_season(char *timer) {
   FILE *output = tmpfile();
   expect(output && dup2(fileno(output), STDOUT_FILENO) >= 0, "the table couldn't be captured");
   seen = (struct Seen){0};
+  table[0] = '\0';
   season_main(2, (char *[]){"season", timer, NULL});
   fflush(stdout);
   rewind(output);
   table[fread(table, 1, sizeof table - 1, output)] = '\0';
   fclose(output);
+  expect_line_if_filter_stayed_full();
 }
 
 static int64_t draw(int64_t low, int64_t high) { return low + lrand48() % (high - low + 1); }
@@ -195,6 +214,37 @@ static void test_only_useful_sun_counts(void) {
   }
 }
 
+// These filters stay full for every reason, and for several at once. run_season checks the line.
+static void test_owner_is_told_of_a_full_filter(void) {
+  char *timers[] = {"10-18", "0-24", "22-6", "10-18@50", "14-15", "0-0"};
+  int told = 0, told_third = 0, seasons = 60;
+  for (int i = 0; i < seasons; i++) {
+    use_farmhouse();
+    if (draw(0, 1)) farmhouse.tap_liters_per_minute = draw(0, 100) / 100.0;
+    if (draw(0, 1)) first_of_may.dust.in_filter_grams = draw(190, 600);
+    if (draw(0, 3) == 0) first_of_may.liters = draw(1250, 1500) * 32;
+    if (draw(0, 3) == 0) farmhouse.filter.rinse_flow_m3h = draw(20, 300);
+    if (draw(0, 3) == 0) {
+      farmhouse.basin.skimmer_mm = draw(1490, 1499);
+      farmhouse.basin.refill_mm = farmhouse.basin.skimmer_mm + 1;
+    }
+
+    run_season(timers[i % 6]);
+    told += seen.longest_warning >= 2 * DAY;
+    told_third += strstr(table, "ran dry") && strstr(table, "too slow") && strstr(table, "stayed full");
+  }
+
+  expect(told_third > 0 && told < seasons, "no season had all three lines, or every filter stayed full");
+
+  // Each rinse ends this one's warning, but for days it's back by the end of that minute.
+  use_farmhouse();
+  farmhouse.filter.capacity_grams = 1;
+  farmhouse.filter.rinse_liters = 10;
+  farmhouse.tap_liters_per_minute = 2;
+  first_of_may.dust.in_water_grams = 10000;
+  run_season("0-24");
+}
+
 int main(void) {
   srand48(1);
   test_no_rinse_leaves_the_pump_dry();
@@ -202,4 +252,5 @@ int main(void) {
   test_net_water_is_what_was_lost();
   test_half_cents();
   test_only_useful_sun_counts();
+  test_owner_is_told_of_a_full_filter();
 }
