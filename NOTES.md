@@ -19,6 +19,7 @@
 13. After a rinse, `season` sends no water back to the pool until it has settled the sand.
 14. `season` sends water to waste only to rinse or to settle.
 15. A row's net liters are exactly what evaporated, overflowed and went to waste, less the rain.
+16. If the filter stays full for two days, `season` tells me.
 
 ## Other rules
 - The pump has suction while any open intake is covered, even if another open one is dry.
@@ -49,3 +50,4 @@
 - If too little flow kept the roof shut for an hour or more of useful sun, a line says so in whole hours, rounded down, as "1 hour" or "466 hours". It follows any line about a dry pump. Time when the pump is off, rinsing, settling or dry doesn't count.
 - The net liters are priced as in the season's last hour, to the nearest cent. Half a cent rounds up, so -4.5 cents is -0.04.
 - `season` refuses a fraction by its value, so a surface of `12.8 * 2.5` is accepted. The start is given in liters, so `1400.5 * 32` is accepted too, and runs exactly as written.
+- The filter's time full runs from the first report with the rinse warning to the first without it, or to the season's end, whether or not the pump is on. A rinse that leaves it full is no break.

@@ -23,6 +23,12 @@ A full filter is rinsed for three minutes. That stirs up its sand, and the first
 
 A rinse also leaves water for evaporation, and `season` works out how much from your weather. It allows for the fastest that any minute of the season would evaporate water at 30 °C, rounded up to a tenth of a millimeter an hour, and at least 1. In the made-up summer, that's 1.1. So no rinse leaves the pump dry, if your tap replaces its worst day's evaporation within that day. The limit is 12 hours at that rate: water above 30 °C, or a longer spell of your worst weather, can take more. And the tap otherwise waits for the refill mark, so a slow one needs that mark high enough to last through such weather.
 
+If the filter stays full for two days or more, a last line under the row gives the longest such time, in whole days:
+
+      The filter stayed full for 21 days in a row.
+
+That row looks cheaper than it should. The usual causes are a slow tap, since a rinse waits for a refill to end, and a pool with too little room above its skimmer to rinse and settle. It also happens if the timer never runs the pump, or the pump can't give the flow that a good rinse needs.
+
 ## Try a speed
 End a span with `@` and a speed from 20 to 100%. Without one it's 100, and where spans overlap, the fastest wins.
 
@@ -103,4 +109,4 @@ That a daemon from before speeds gets exactly its old reports is only tested. ho
 
 The C programs are only tested too. test/hosts.sh builds and runs them, and needs farmhouse.h as it's committed. It also runs the season on 123 other pools, of which 64 can't spare a whole rinse at their refill mark, and 24 have timers with speeds. In those, no tap water may overflow, no pump may run dry or blocked, no rinse may be slowed or end early with water to spare, and each has to be counted once. Each has to be followed at once by its whole settling run, and nothing else may send water to waste. The roof has to be open just when the sun and the flow are enough, and the hours that were too slow for it have to be right. No full filter may wait two days, unless the pool holds too little above its skimmer for a second's rinsing and a settling run. If a refill can stop short of that much, it has to be rinsed within two days, but may stay full. One more pool has a tap that falls behind on hot days. Others run for ten minutes from every liter of level, so that rinses of every length are settled. hosts/c/settling_tests.c checks the farmhouse's settling runs to the second and the liter. hosts/c/season.txt is the program's own output, so it only shows that something has changed.
 
-hosts/c/own_summer_tests.c runs 30 small pools in drawn winds, each with a tap that only just replaces its worst day's evaporation, and no pump may run dry. It checks the net liters and their price in 30 seasons with drawn rain, prices and starting levels.
+hosts/c/own_summer_tests.c runs 30 small pools in drawn winds, each with a tap that only just replaces its worst day's evaporation, and no pump may run dry. It checks the net liters and their price in 30 seasons with drawn rain, prices and starting levels. With drawn panels, the roof may only be opened, or called missed, for sun that gives heat. In all of those, and in 60 more with slow taps, tight pools and weak rinses, the line about a full filter has to match the library's warning.

@@ -73,6 +73,16 @@ season_with() {
   cc -O2 -iquote dist/c dist/own/season.c dist/c/libpool.a -lm -o dist/own/season && dist/own/season "$2"
 }
 
+# Prints those columns of a table's only row, and then any lines under it.
+columns() {
+  awk "NR == 3 { print $1 } NR > 3"
+}
+
+# Prints a row's rinses and the lines under it, all on one line.
+rinses_with() {
+  season_with "$@" | columns '$7' | tr -d '\n'
+}
+
 # A pool that's 20 cm shallower needs the farmhouse's 7 rinses, and within 5% of its 38,100 liters.
 season_with 's/1500/1300/; s/1320/1120/; s/1350/1150/; s/1400/1200/' 10-18 |
   awk 'NR == 3 { is_right = $7 == 7 && $8 > 36250 && $8 < 39950 } END { exit !is_right }'
@@ -86,8 +96,9 @@ rinses_without_trouble() {
 season_with 's/surface_m2 = 32/surface_m2 = 12/; s/1400 \* 32/1400 * 12/' 10-18 | rinses_without_trouble
 
 # This tap keeps up over a day, but not in its hottest hours, so a rinse has to leave water for those.
-season_with 's/surface_m2 = 32/surface_m2 = 12/; s/1400 \* 32/1350 * 12/; s/1500/1350/
-             s/grams = 200/grams = 50/; s/per_minute = 15/per_minute = 0.09/' 0-24 | rinses_without_trouble
+test "$(rinses_with 's/surface_m2 = 32/surface_m2 = 12/; s/1400 \* 32/1350 * 12/; s/1500/1350/
+                     s/grams = 200/grams = 50/; s/per_minute = 15/per_minute = 0.09/' 0-24)" = \
+  '10  The filter stayed full for 10 days in a row.'
 
 # A season in which the pump couldn't work says so. With no tap, it's dry for all 153 days of 8 hours.
 season_with 's/1400/1000/; s/per_minute = 15/per_minute = 0/' 10-18 |
@@ -104,11 +115,6 @@ season_with 's/height_m = 4/height_m = 13.51/' 10-18 |
 # A pump that's dry all season isn't called too slow as well.
 test "$(season_with 's/1400/1000/; s/per_minute = 15/per_minute = 0/; s/height_m = 4/height_m = 17/' 10-18 | sed 1,3d)" = \
   '  The pump ran dry for 73440 minutes, and was blocked for 0.'
-
-# Prints those columns of a table's only row, and then any lines under it.
-columns() {
-  awk "NR == 3 { print $1 } NR > 3"
-}
 
 # With a windy day each week, a rinse has to leave more water than it does in the made-up summer.
 test "$(season_with 's/surface_m2 = 32/surface_m2 = 12/; s/1400 \* 32/1400 * 12/; s/1350/1330/
@@ -151,11 +157,7 @@ test "$(without_panels 10-18@56)" = '137 41 183'
 test "$(without_panels 10-18@50)" = '133 41 143'
 test "$(without_panels 10-18)" = '147 40 852'
 
-# Prints a row's rinses and the lines under it, all on one line.
-rinses_with() {
-  season_with "$@" | columns '$7' | tr -d '\n'
-}
-
+# A filter that stays full for two days gets a line. At 0.7 liters a minute, its longest wait is 1.9 days.
 test "$(rinses_with 's/per_minute = 15/per_minute = 0.22/' 10-18)" = '3  The filter stayed full for 21 days in a row.'
 test "$(rinses_with 's/per_minute = 15/per_minute = 0.5/' 10-18)" = '7  The filter stayed full for 3 days in a row.'
 test "$(rinses_with 's/per_minute = 15/per_minute = 0.7/' 10-18)" = 7

@@ -101,6 +101,7 @@ typedef struct {
   int rinses;
   bool is_filling;
   int seconds_too_slow_for_roof;
+  int seconds_full, most_seconds_full;  // How long the rinse warning has been on without a break, and its longest.
 } Daemon;
 
 static bool is_roof_worth_it(const pool_Weather *weather, double pool_celsius) {
@@ -185,6 +186,14 @@ static void decide(pool_Pool *pool, Daemon *daemon, int hour, const pool_Report 
 
 // ---- Trying a timer ----
 
+// Lets time pass, and brings the report up to date. A warning counts from the report that brings it.
+static void pass_time(pool_Pool *pool, Daemon *daemon, int seconds, const pool_Weather *weather,
+                      const pool_Tariff *tariff, const pool_Controls *controls, pool_Report *report) {
+  daemon->seconds_full = report->warnings.rinse_filter ? daemon->seconds_full + seconds : 0;
+  if (daemon->seconds_full > daemon->most_seconds_full) daemon->most_seconds_full = daemon->seconds_full;
+  *report = advance(pool, seconds, weather, tariff, controls);
+}
+
 // Runs the pool for a minute as the daemon would, and brings the report up to date.
 static void run_minute(pool_Pool *pool, Daemon *daemon, int day, int minute, pool_Report *report) {
   int hour = minute / 60, seconds_left = MINUTE;
@@ -205,7 +214,7 @@ static void run_minute(pool_Pool *pool, Daemon *daemon, int day, int minute, poo
     pool_FilterValve valve = is_rinsing ? pool_FilterValve_rinse : pool_FilterValve_waste;
     pool_Controls to_waste = controls_of(daemon, valve, FULL_SPEED);
     int64_t waste_before = report->ledger.waste;
-    *report = advance(pool, 1, &weather, &tariff, &to_waste);
+    pass_time(pool, daemon, 1, &weather, &tariff, &to_waste, report);
     if (is_rinsing) {
       daemon->rinse_seconds_left--;
       daemon->settle_seconds_left = SETTLE_SECONDS;
@@ -231,7 +240,7 @@ static void run_minute(pool_Pool *pool, Daemon *daemon, int day, int minute, poo
     }
   }
 
-  *report = advance(pool, seconds_left, &weather, &tariff, &controls);
+  pass_time(pool, daemon, seconds_left, &weather, &tariff, &controls, report);
 }
 
 // Without this, the owner would blame the timer for what the pool's equipment did.
@@ -244,6 +253,12 @@ static void print_pump_trouble(pool_PumpTime time) {
 static void print_missed_sun(int hours) {
   if (hours == 0) return;
   printf("  The pump was too slow for the roof during %d hour%s of useful sun.\n", hours, hours == 1 ? "" : "s");
+}
+
+// Without this, a season with too few rinses would just look cheap.
+static void print_full_filter(int days) {
+  if (days < 2) return;
+  printf("  The filter stayed full for %d days in a row.\n", days);
 }
 
 // At the season's last price. Half a cent rounds up, as it does in the library.
@@ -278,6 +293,7 @@ static void try_timer(const char *name, int name_width, Timer timer, double peak
          (long long)report.ledger.tap, report.cost.water / 100.0, (long long)net_liters, euros_for_water(net_liters));
   print_pump_trouble(report.pump_time);
   print_missed_sun(daemon.seconds_too_slow_for_roof / HOUR);
+  print_full_filter(daemon.most_seconds_full / DAY);
   pool_drop_Pool(&made.ok);
 }
 
