@@ -1,7 +1,7 @@
 # Notes
 
 ## Open questions
-- Should a pool that's too tight to settle the sand ever be rinsed? Settling takes about 105 liters with the farmhouse's pump. If the pool can't spare that above its skimmer even when it's full, a rinse and 30 seconds of settling would break rule 9. So `season` never rinses it, and its row shows 0 rinses. It could instead settle in pieces, with the pump off during each refill.
+- Should a slow tap open before the refill mark, if that mark is too low for your worst weather? It doesn't now, so the pump can run dry days after a rinse, and README.md gives that as a limit of rule 9. Take 12 m² starting at 1450 mm, a mark at 1326, a filter of 150 g and a tap of 0.21 liters a minute, which replaces its worst day. Make the wind 8 m/s from 6:00 to 18:00 when `day % 7 == 3`. With `10-18`, the pump is dry for 104 minutes, first ten days after a rinse. With no rinses, the refills fall on other days, and it isn't.
 
 ## Rules that must always hold
 1. No liter appears or vanishes. What's in the pool is what it started with, plus rain and tap water, less evaporation, overflow and what the pump sent to waste.
@@ -14,7 +14,7 @@
 8. A reading within a sensor's small error gives exactly the report that 0 W/m² or 100% would.
 9. No rinse that `season` runs, with its settling run, leaves the pump dry, in a pool whose tap can keep it at its refill mark. That holds in my own weather, if my tap replaces its worst day's evaporation within that day, up to the limit that README.md gives.
 10. No number given for a field's label brings down my daemon.
-11. A daemon that sets no speed, fixed power or needed rinse flow needs only recompiling, and gets exactly the reports that it got before the library had them.
+11. A daemon that names its fields in initializers, or zeroes its structures first, and sets no speed, fixed power or needed rinse flow, needs only recompiling, and gets exactly the reports that it got before the library had them.
 12. `season` never runs the pump blocked.
 13. After a rinse, `season` sends no water back to the pool until it has settled the sand.
 14. `season` sends water to waste only to rinse or to settle.

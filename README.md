@@ -6,7 +6,7 @@ A library for C that models a farmhouse pool, so that a pump timer can be tried 
     cc -O2 -iquote dist/c hosts/c/season.c dist/c/libpool.a -lm -o dist/season
     dist/season 0-24 10-18 0-8 4-8,14-18
 
-Each argument is a timer, which is run minute by minute through a made-up summer in inland Spain. A season takes about 40 ms.
+Each argument is a timer, which is run minute by minute through a made-up summer in inland Spain. A season takes about 40 ms, after 15 ms to look through the weather.
 
     Of 153 days at 17:00, how many were clear, and how many were 26 C or warmer:
     pump hours    clear   warm  mean C    kWh     EUR  rinses   tap L     EUR   net L     EUR
@@ -67,7 +67,7 @@ int main(void) {
 }
 ```
 
-To slow the pump, add `.speed_percent = 70` to the controls. The library never changes a speed or a valve, so a pump that's too slow for an open roof is blocked. A call of 0 seconds shows the flow that you'd get. If `speed_percent`, `fixed_watts` and `rinse_flow_m3h` are left out of their initializers, they're 0, which means full speed, no fixed power, and a good rinse at any flow. So a daemon from before them needs only recompiling.
+To slow the pump, add `.speed_percent = 70` to the controls. The library never changes a speed or a valve, so a pump that's too slow for an open roof is blocked. A call of 0 seconds shows the flow that you'd get. If `speed_percent`, `fixed_watts` and `rinse_flow_m3h` are left out of their initializers, they're 0, which means full speed, no fixed power, and a good rinse at any flow. So a daemon from before them needs only recompiling, if it names its fields in initializers or zeroes its structures first.
 
 Your own daemon gets a settling run only by asking for one. After a rinse, run the pump for 30 seconds with `.filter_valve = pool_FilterValve_waste`, and end the rinse while there's still water for that, as season.c does.
 

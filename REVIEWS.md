@@ -38,3 +38,6 @@ Each is the farmhouse, changed as it says.
 9. **Rule 9 can fail in your own weather.** It rests on `peak_evaporation_mm_per_hour` in season.c, which README.md doesn't mention where it invites your own records. Make the wind 5 m/s when `day % 7 == 3`, so that evaporation reaches 1.5 mm an hour. Take 12 m² starting at 1400 mm, the mark at 1330, a filter of 190 g and a tap of 0.23 liters a minute, which replaces the worst day's 330 liters. With `10-18`, the pump runs dry for 4 minutes, an hour and a half after a rinse, and a line says so. It doesn't with no rinses, or with that constant at 1.5. Should `season` work the figure out from the weather?
 10. **Two kinds of old daemon need more than recompiling, despite rule 11.** One that fills its `pool_Controls` a field at a time, in memory that it didn't zero, now passes a stray speed. With a reused block from malloc, a call that the old library accepted was refused for `speed_percent`. One that writes its `pool_Design` as a flat list of numbers, with no inner braces, has them shifted, and was refused for `filter_capacity_grams`. `-Wall` warns only of the second. README.md speaks only of initializers that leave the new fields out. Should rule 11 say that too?
 11. **A surface that isn't a whole number is cut down without a word.** For a pool of 5.5 m by 2.5, put 13.75 in place of both 32s in farmhouse.h. It compiles cleanly even with `-Wall -Wextra`, and runs as 13 m² that starts 80 mm too high. `10-18` then shows 16,755 liters from the tap, where 13 m² takes 18,270 and 14 m² takes 19,110. Should farmhouse.h say that it takes whole square meters?
+
+## What the owner decided
+Gaps 3, 5, 6 and 7 stay as built. So do the waits in 1 and 2, which now get a line under the row. Gaps 4, 8, 9 and 11 are fixed, and rule 11 is reworded for 10.
