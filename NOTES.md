@@ -1,8 +1,5 @@
 # Notes
 
-## Open questions
-- Should a slow tap open before the refill mark, if that mark is too low for your worst weather? It doesn't now, so the pump can run dry days after a rinse, and README.md gives that as a limit of rule 9. Take 12 m² starting at 1450 mm, a mark at 1326, a filter of 150 g and a tap of 0.21 liters a minute, which replaces its worst day. Make the wind 8 m/s from 6:00 to 18:00 when `day % 7 == 3`. With `10-18`, the pump is dry for 104 minutes, first ten days after a rinse. With no rinses, the refills fall on other days, and it isn't.
-
 ## Rules that must always hold
 1. No liter appears or vanishes. What's in the pool is what it started with, plus rain and tap water, less evaporation, overflow and what the pump sent to waste.
 2. The pump moves no water once the level is below every open intake, so it can't drain the pool past them.
