@@ -28,6 +28,14 @@ expect_no_lines
 begin "The same hours give the same season, however they're written"
 expect_alike 22-6 0-6,22-24
 
+begin 'A span that ends as it begins never runs the pump'
+expect_alike 0-0 5-5
+expect_row clear=3 warm=42 kwh=0 net_liters=23574
+
+begin 'A span may end at 0 for midnight'
+expect_alike 23-24 23-0
+expect_row clear=6 warm=38 kwh=107 net_liters=27948
+
 begin 'A slower pump costs less'
 season 10-18@100
 expect_row clear=141 warm=108 kwh=797 electricity_eur=131.30 rinses=7 tap_liters=38100
@@ -70,6 +78,14 @@ begin 'A smaller pool takes less water'
 pool surface_m2=14 liters='1400 * 14'
 season 10-18
 expect_row tap_liters=19110
+
+begin 'A refill mark at the skimmer is refused'
+pool refill_mm=1320
+expect_out_of_range 'season: refill_mm has to be from 1321 to 1500'
+
+begin 'A bad reading on the 9th of August is refused'
+weather_when 'day == 31 + 30 + 31 + 8' humidity_percent=106
+expect_out_of_range 'season: humidity_percent has to be from 0 to 105'
 
 whole_numbers=$(sed -n 's/^  int64_t \([a-z0-9_]*\);.*/\1/p' "$library/pool.h" | sort -u)
 for name in $whole_numbers; do
@@ -127,12 +143,44 @@ pool liters='1000 * 32' tap_liters_per_minute=0 height_m=17
 season 10-18
 expect_lines 'The pump ran dry for 73440 minutes, and was blocked for 0.'
 
+begin 'With no tap, a slow pump misses the sun until it runs dry'
+pool tap_liters_per_minute=0
+season 10-18@50
+expect_row clear=25 rinses=0 tap_liters=0 net_liters=23638 net_eur=42.55
+expect_lines 'The pump ran dry for 61920 minutes, and was blocked for 0.' \
+  'The pump was too slow for the roof during 190 hours of useful sun.'
+
+# README.md gives this as a limit.
+begin "A slow tap waits for the refill mark, even if that's too low to last through a wind"
+pool surface_m2=12 liters='1450 * 12' refill_mm=1326 capacity_grams=150 tap_liters_per_minute=0.21
+weather_when 'day % 7 == 3 && hour >= 6 && hour < 18' wind_m_per_second=8
+season 10-18
+expect_row rinses=4 tap_liters=18795
+expect_lines 'The pump ran dry for 104 minutes, and was blocked for 0.' 'The filter stayed full for 2 days in a row.'
+
 # ---- The roof ----
 
 begin 'Half speed is too slow for the roof'
 season 10-18@50
 expect_row clear=133 warm=41 kwh=143 electricity_eur=23.61 rinses=7 tap_liters=26520
 expect_lines 'The pump was too slow for the roof during 1220 hours of useful sun.'
+
+begin "As the roof comes within the pump's reach, the clear days dip"
+season 10-18@53
+expect_row clear=135 warm=41
+expect_lines 'The pump was too slow for the roof during 1220 hours of useful sun.'
+season 10-18@55
+expect_row clear=43 warm=91
+expect_lines 'The pump was too slow for the roof during 260 hours of useful sun.'
+season 10-18@56
+expect_row clear=14 warm=106
+expect_no_lines
+season 10-18@60
+expect_row clear=93 warm=107
+expect_no_lines
+season 10-18@65
+expect_row clear=122 warm=108
+expect_no_lines
 
 begin "The pump can't lift water 17 m, so the roof stays shut and the filtering goes on"
 pool height_m=17

@@ -286,6 +286,28 @@ static void test_a_bad_needed_flow_is_refused(void) {
   new_pool(&design, &first_of_may);
 }
 
+static const pool_Weather dry_breeze = {.air_celsius = 30, .humidity_percent = 35, .wind_m_per_second = 1};
+
+static double evaporation_at(double celsius) {
+  pool_F64OrOutOfRange result = pool_evaporation_mm_per_hour(&dry_breeze, celsius);
+  EXPECT(result.kind == pool_F64OrOutOfRange_ok);
+  return result.ok;
+}
+
+static void test_warmer_water_evaporates_faster(void) {
+  EXPECT(rounds_to(evaporation_at(30), 0.477, 0.001));
+  EXPECT(rounds_to(evaporation_at(18), 0.100, 0.001));
+  EXPECT(evaporation_at(10) == 0);
+}
+
+static void test_evaporation_refuses_a_bad_temperature(void) {
+  const double bad_celsius[] = {100.01, NAN};
+  for (int i = 0; i < 2; i++) {
+    pool_F64OrOutOfRange result = pool_evaporation_mm_per_hour(&dry_breeze, bad_celsius[i]);
+    EXPECT(result.kind == pool_F64OrOutOfRange_failed && is_range(result.failed, pool_Field_start_celsius, 0, 100));
+  }
+}
+
 static void test_an_empty_design_is_refused(void) {
   EXPECT(pool_Pool_new(&(pool_Design){0}, &first_of_may).kind == pool_PoolOrOutOfRange_failed);
 }
@@ -339,6 +361,8 @@ int main(void) {
   test_the_fixed_power_is_at_most_the_lesser_power();
   test_a_slow_rinse_cleans_badly();
   test_a_bad_needed_flow_is_refused();
+  test_warmer_water_evaporates_faster();
+  test_evaporation_refuses_a_bad_temperature();
   test_an_empty_design_is_refused();
   test_a_restarted_daemon_resumes_from_a_report();
   test_the_largest_pool_for_the_longest_time();
