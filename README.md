@@ -17,7 +17,7 @@ Each argument is a timer, which is run minute by minute through a made-up summer
 
 Compare timers' water by the last two columns. `net L` is the tap's liters, plus the pool's at the start, less the pool's at the end, so a timer gains nothing by leaving the pool low. That's what evaporated, overflowed and went to waste, less the rain, and it may be negative. Its euros are at the season's last price for water.
 
-Put your own pool in hosts/c/farmhouse.h, and your own weather and prices in hosts/c/season.c. The surface, the heights in millimeters and the starting liters take whole numbers, and `cc` stops with an error that points to any fraction. If you have no panels, give them an area of 0: the roof then stays shut, and no sun counts as useful. If your pump runs dry, a line under that timer says for how long.
+Put your own pool in hosts/c/farmhouse.h, and your own weather and prices in hosts/c/summer.h. The surface, the heights in millimeters and the starting liters take whole numbers, and `cc` stops with an error that points to any fraction. If you have no panels, give them an area of 0: the roof then stays shut, and no sun counts as useful. If your pump runs dry, a line under that timer says for how long.
 
 A full filter is rinsed for three minutes. That stirs up its sand, and the first water through it would cloud the pool. So a settling run follows at once: 30 seconds of pumping to waste, even if the timer's hours are over. At the farmhouse, that takes about 105 liters. The table counts the two as one rinse, and includes the water and electricity of both. A rinse ends sooner if the two would uncover the skimmer, and a pool that can never spare the water to settle isn't rinsed at all.
 

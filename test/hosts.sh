@@ -25,6 +25,4 @@ diff hosts/c/old_daemon.txt "$work/old_daemon.txt" || fail "the old daemon's rep
 
 run season_tests
 run settling_tests
-
-sed -E '/^static/s/(weather|tariff)_at/made_up_&/' hosts/c/season.c >"$work/season_without_summer.c"
 run own_summer_tests

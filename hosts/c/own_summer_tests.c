@@ -54,12 +54,17 @@ static pool_ReportOrOutOfRange watched_advance(pool_Pool *pool, int64_t seconds,
   return result;
 }
 
-// test/hosts.sh writes this copy of season.c, in which the definitions of these two have other names.
+// summer.h's functions get other names, so that the two below can take their place.
+#define weather_at made_up_weather_at
+#define tariff_at made_up_tariff_at
+#include "summer.h"
+#undef weather_at
+#undef tariff_at
 static pool_Weather weather_at(int day, double hour);
 static pool_Tariff tariff_at(int day, int hour);
 #define pool_Pool_advance watched_advance
 #define main season_main
-#include "season_without_summer.c"
+#include "season.c"
 #undef main
 
 // How the owner's summer differs from the made-up one.

@@ -7,10 +7,8 @@
 // It plays the daemon's part: each minute it reads the weather and the tariff, sets the valves and
 // the pump from the last report, and tells the library. During a rinse, it looks at the level every second.
 // A rinse stirs up the filter's sand, so each is followed by a run to waste that settles it.
-#include <ctype.h>
 #include <math.h>
 #include <stdio.h>
-#include <stdlib.h>
 #include <string.h>
 
 #include "pool.h"
@@ -24,73 +22,17 @@
 #include "farmhouse.h"
 #pragma GCC diagnostic pop
 
-enum { SEASON_DAYS = 153, SWIM_HOUR = 17, WARM_CELSIUS = 26 };
+#include "season/calls.h"
+#include "season/timer.h"
+#include "summer.h"
+
+enum { SWIM_HOUR = 17, WARM_CELSIUS = 26 };
 enum { RINSE_SECONDS = 3 * MINUTE, WORTHWHILE_RINSE_SECONDS = 30, SETTLE_SECONDS = 30 };
-enum { MIN_SPEED = 20, FULL_SPEED = 100 };
 
 // A rinse allows for water this warm to evaporate in the season's worst weather, for this long.
 enum { PEAK_CELSIUS = 30, PEAK_HOURS = 12 };
 
-// ---- The summer. Replace this part with your own records. ----
-
-static pool_Weather weather_at(int day, double hour) {
-  double midsummer = sin(M_PI * (day + 25) / 215);
-  double afternoon = cos(2 * M_PI * (hour - 17) / 24);
-  double daylight_hours = 13.3 + 1.6 * cos(2 * M_PI * (day - 51) / 200);
-  double from_noon = (hour - 14.2) / daylight_hours;  // The sun is highest after 14:00 in Spain.
-  bool is_stormy = day % 41 == 12, is_calima = day % 37 >= 35;
-  double clear_sun = fabs(from_noon) < 0.5 ? (30 + 60 * daylight_hours) * cos(M_PI * from_noon) : 0;
-
-  return (pool_Weather){
-    .air_celsius = 10 + 17 * midsummer + 7 * afternoon + (is_calima ? 3 : is_stormy ? -5 : 0),
-    .humidity_percent = is_stormy ? 85 : 65 - 20 * midsummer - 18 * afternoon,
-    .wind_m_per_second = is_stormy ? 2.5 : 0.8 + 0.4 * afternoon,
-    .sun_watts_per_m2 = clear_sun * (is_stormy ? 0.3 : is_calima ? 0.7 : 0.92),
-    .rain_mm_per_hour = is_stormy && hour >= 16 && hour < 19 ? 8 : 0,
-    .dust_mg_per_m2_hour = is_calima ? 100 : 8,
-  };
-}
-
-// The three periods of Spain's household tariff. The first of May is taken to be a Saturday.
-// Prices are whole numbers, in which 100000 is a euro.
-static pool_Tariff tariff_at(int day, int hour) {
-  bool is_cheap = day % 7 < 2 || hour < 8;
-  bool is_peak = (hour >= 10 && hour < 14) || (hour >= 18 && hour < 22);
-  return (pool_Tariff){.electricity_per_kwh = is_cheap ? 9000 : is_peak ? 24000 : 15000, .water_per_m3 = 180000};
-}
-
-// ---- Calling the library ----
-
-static _Noreturn void refused(pool_OutOfRange why) {
-  pool_Str field = pool_Field_label(why.field);
-  fprintf(stderr, "season: %.*s has to be from %g to %g\n", (int)field.size, field.data, why.low, why.high);
-  exit(1);
-}
-
-static pool_Report advance(pool_Pool *pool, int seconds, const pool_Weather *weather, const pool_Tariff *tariff,
-                           const pool_Controls *controls) {
-  pool_ReportOrOutOfRange result = pool_Pool_advance(pool, seconds, weather, tariff, controls);
-  if (result.kind == pool_ReportOrOutOfRange_failed) refused(result.failed);
-  return result.ok;
-}
-
-// The flow that these controls would give now, with the roof valve set that way. No time passes.
-static double flow_m3h(pool_Pool *pool, pool_Controls controls, bool roof_open) {
-  controls.roof_open = roof_open;
-  return advance(pool, 0, &(pool_Weather){0}, &(pool_Tariff){0}, &controls).pump.flow_m3h;
-}
-
-static double evaporation_mm_per_hour(const pool_Weather *weather, double celsius) {
-  pool_F64OrOutOfRange result = pool_evaporation_mm_per_hour(weather, celsius);
-  if (result.kind == pool_F64OrOutOfRange_failed) refused(result.failed);
-  return result.ok;
-}
-
 // ---- The daemon ----
-
-typedef struct {
-  int speed[24];  // For each hour, in percent. It's 0 while the pump is off.
-} Timer;
 
 typedef struct {
   Timer timer;
@@ -295,44 +237,6 @@ static void try_timer(const char *name, int name_width, Timer timer, double peak
   print_missed_sun(daemon.seconds_too_slow_for_roof / HOUR);
   print_full_filter(daemon.most_seconds_full / DAY);
   pool_drop_Pool(&made.ok);
-}
-
-// Reads the speed that may end a span, and moves past it. Returns 0 if it's mistyped.
-static int read_speed(const char **rest) {
-  if (**rest != '@') return FULL_SPEED;
-  const char *digits = *rest + 1;
-  if (!isdigit((unsigned char)*digits)) return 0;  // strtol would take a space or a sign.
-
-  char *end;
-  long speed = strtol(digits, &end, 10);
-  *rest = end;
-  return speed >= MIN_SPEED && speed <= FULL_SPEED ? (int)speed : 0;
-}
-
-static Timer read_timer(const char *text) {
-  Timer timer = {0};
-  for (const char *rest = text;; rest++) {
-    int from, to, size;
-    if (sscanf(rest, "%2d-%2d%n", &from, &to, &size) != 2 || from < 0 || from > 23 || to < 0 || to > 24) break;
-
-    rest += size;
-    int speed = read_speed(&rest);
-    if (speed == 0) break;
-
-    // A span such as 22-6 runs past midnight. Where spans overlap, the fastest wins.
-    for (int hour = from; hour < (to < from ? to + 24 : to); hour++) {
-      if (speed > timer.speed[hour % 24]) timer.speed[hour % 24] = speed;
-    }
-
-    if (*rest == '\0') return timer;
-    if (*rest != ',') break;
-  }
-
-  fprintf(stderr,
-          "season: \"%s\" isn't a timer. Write hours from 0 to 24, as in 11-16 or 4-7,12-15. "
-          "A span may end in a speed from %d to %d, as in 0-7@50,10-18@70.\n",
-          text, MIN_SPEED, FULL_SPEED);
-  exit(2);
 }
 
 int main(int argc, char **argv) {

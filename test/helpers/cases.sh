@@ -44,7 +44,7 @@ pool() {
 
 # weather_when CONDITION FIELD=VALUE sets that reading whenever a C condition on `day` and `hour` holds.
 weather_when() {
-  edit season.c "\.${2%%=*} = " "&($(echo "$1" | sed 's/&/\\\&/g')) ? ${2#*=} : "
+  edit summer.h "\.${2%%=*} = " "&($(echo "$1" | sed 's/&/\\\&/g')) ? ${2#*=} : "
 }
 
 build_own() {
