@@ -254,17 +254,14 @@ static void watch_every_level(const char *timer, int64_t most_liters) {
   for (int64_t liters = 10; liters <= most_liters; liters++) {
     first_of_may.liters = farmhouse.basin.skimmer_mm * farmhouse.basin.surface_m2 + liters;
     first_of_may.celsius = 29;
-    pool_PoolOrOutOfRange made = pool_Pool_new(&farmhouse, &first_of_may);
-    expect(made.kind == pool_PoolOrOutOfRange_ok, "the pool was refused");
 
     seen = (struct Seen){0};
-    Daemon daemon = {.timer = read_timer(timer), .peak_mm_per_hour = summer_peak_mm_per_hour};
-    pool_Report report = pool_Pool_report(&made.ok);
-    for (int minute = -1; minute < 9; minute++) run_minute(&made.ok, &daemon, 80, 15 * 60 + minute, &report);
+    Season season = new_season(read_timer(timer), summer_peak_mm_per_hour);
+    for (int minute = -1; minute < 9; minute++) run_minute(&season, 80, 15 * 60 + minute);
 
     expect(seen.seconds == 10 * MINUTE, "time was lost or run twice");
-    expect(daemon.rinses == seen.rinses, "a rinse and its settling run weren't counted once");
-    expect(daemon.seconds_too_slow_for_roof == seen.seconds_of_missed_sun, "the seconds of missed sun are wrong");
+    expect(season.tally.rinses == seen.rinses, "a rinse and its settling run weren't counted once");
+    expect(season.tally.seconds_too_slow_for_roof == seen.seconds_of_missed_sun, "the seconds of missed sun are wrong");
     rinses += seen.rinses;
   }
 

@@ -53,19 +53,15 @@ static void use_farmhouse(double grams_in_filter) {
   first_of_may.dust.in_filter_grams = grams_in_filter;
 }
 
-// Fills `runs` from a whole season, and returns the daemon as it ends.
-static Daemon record_season(const char *timer) {
-  pool_PoolOrOutOfRange made = pool_Pool_new(&farmhouse, &first_of_may);
-  EXPECT(made.kind == pool_PoolOrOutOfRange_ok);
-
+// Fills `runs` from a whole season, and returns its tally.
+static Tally record_season(const char *timer) {
   run_count = 0;
-  Daemon daemon = {.timer = read_timer(timer), .peak_mm_per_hour = find_peak_mm_per_hour()};
-  pool_Report report = pool_Pool_report(&made.ok);
+  Season season = new_season(read_timer(timer), find_peak_mm_per_hour());
   for (int day = 0; day < SEASON_DAYS; day++) {
-    for (int minute = 0; minute < DAY / MINUTE; minute++) run_minute(&made.ok, &daemon, day, minute, &report);
+    for (int minute = 0; minute < DAY / MINUTE; minute++) run_minute(&season, day, minute);
   }
 
-  return daemon;
+  return season.tally;
 }
 
 static bool is_run(const Run *run, pool_FilterValve valve, int speed, int64_t from, int64_t to) {
@@ -91,7 +87,7 @@ static void test_one_rinse(void) {
 static void test_filter_that_needs_three_rinses(void) {
   use_farmhouse(500);
   farmhouse.filter.rinse_liters = 2000;
-  Daemon daemon = record_season("0-8@50");
+  Tally tally = record_season("0-8@50");
 
   const int64_t liters[] = {431, 922, 1484};
   const double grams[] = {361.8, 212.4, 107.1};
@@ -106,7 +102,7 @@ static void test_filter_that_needs_three_rinses(void) {
 
   int later_rinses = 0;
   for (int i = 9; i < run_count; i++) later_rinses += runs[i].valve == pool_FilterValve_rinse;
-  EXPECT(daemon.rinses == 3 + later_rinses);
+  EXPECT(tally.rinses == 3 + later_rinses);
 }
 
 static void test_settling_after_hours(void) {
