@@ -9,7 +9,7 @@ fail() {
 }
 
 run() {
-  compile_strictly "hosts/c/$1.c" "$work/$1"
+  compile_strictly "hosts/c/tests/$1.c" "$work/$1"
   "$work/$1" || fail "$1 exited with $?"
 }
 
@@ -18,10 +18,10 @@ if grep ' may stop: ' "$library/pool.h" | grep -v '^// Pool\.advance ' >&2; then
   fail 'only advance may abort its caller, in the ways that README.md lists'
 fi
 
-run tests
+run library_tests
 
 run old_daemon >"$work/old_daemon.txt"
-diff hosts/c/old_daemon.txt "$work/old_daemon.txt" || fail "the old daemon's reports have changed"
+diff hosts/c/tests/old_daemon.txt "$work/old_daemon.txt" || fail "the old daemon's reports have changed"
 
 run season_tests
 run settling_tests

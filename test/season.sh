@@ -11,7 +11,7 @@ compile_strictly hosts/c/season.c "$work/season"
 # season.txt is the program's own output, so this only shows that something has changed.
 begin 'The sample timers give the table that they did'
 season
-output | diff hosts/c/season.txt - || fail 'it differs from season.txt'
+output | diff hosts/c/tests/season.txt - || fail 'it differs from season.txt'
 
 begin 'The heading and the rows are as long as each other, however long a timer is'
 season 14-15 0-1@20,1-2@30,2-3@40,3-4@50,4-5@60,14-18@70 10-18@70

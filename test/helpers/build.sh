@@ -11,5 +11,5 @@ compile() {
 }
 
 compile_strictly() {
-  compile "$1" "$2" -Wall -Wextra -Werror -iquote hosts/c
+  compile "$1" "$2" -Wall -Wextra -Werror
 }

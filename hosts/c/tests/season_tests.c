@@ -1,30 +1,16 @@
 // Runs season.c on many pools that an owner might put in farmhouse.h, and watches every call.
-#include <math.h>
-#include <stdio.h>
-#include <stdlib.h>
-#include <unistd.h>
-
-#include "variable_farmhouse.h"
-
-// The evaporation that a rinse allows for in the made-up summer.
-static const double summer_peak_mm_per_hour = 1.1;
+#include "rig.h"
 
 // What has been seen of the season so far.
 static struct Seen {
-  int64_t seconds, seconds_unrinsed, seconds_of_missed_sun;
+  int64_t seconds_unrinsed, seconds_of_missed_sun;
   // These are of the rinse that's under way, until its sand has settled. The liters include the settling run's.
   int64_t rinse_seconds, settle_seconds, rinse_liters;
   int rinses;
   bool awaits_refill;
 } seen;
 
-static void expect(bool is_true, const char *harm) {
-  if (is_true) return;
-  pool_Basin basin = farmhouse.basin;
-  fprintf(stderr, "season_tests: %s, in a pool of %d m2 with its rim at %d mm and its refill mark at %d\n", harm,
-          (int)basin.surface_m2, (int)basin.rim_mm, (int)basin.refill_mm);
-  exit(1);
-}
+static void forget_calls(void) { seen = (struct Seen){0}; }
 
 // Past the filter, the pump only has the pipes to push against, so no rinse is as fast as this.
 static double settling_liters_per_second(void) {
@@ -50,128 +36,103 @@ static bool has_room_for_tap(const pool_Report *report) {
   return farmhouse.basin.rim_mm * farmhouse.basin.surface_m2 - report->liters >= farmhouse.tap_liters_per_minute;
 }
 
-static void watch_rinse(int64_t seconds, const pool_Controls *controls, const pool_Report *before,
-                        const pool_Report *now) {
+static void watch_rinse(const Call *call) {
+  const pool_Controls *controls = call->controls;
   bool is_rinsing = controls->pump_on && controls->filter_valve == pool_FilterValve_rinse;
   bool is_settling = controls->pump_on && controls->filter_valve == pool_FilterValve_waste;
-  int64_t wasted = now->ledger.waste - before->ledger.waste;
+  int64_t wasted = call->after->ledger.waste - call->before->ledger.waste;
   seen.rinses += seen.rinse_liters == 0 && wasted > 0;
   seen.rinse_liters += wasted;
 
   if (is_rinsing) {
-    expect(!seen.awaits_refill, "a rinse that ended early was run again with no more water");
-    expect(seen.settle_seconds == 0, "a rinse broke into a settling run");
-    expect(seen.rinse_seconds > 0 || (seen.seconds - seconds) % MINUTE == 0, "a rinse began within a minute");
-    seen.rinse_seconds += seconds;
-    expect(seen.rinse_seconds <= 3 * MINUTE, "a rinse lasted over three minutes");
+    EXPECT_OR(!seen.awaits_refill, "a rinse that ended early was run again with no more water");
+    EXPECT_OR(seen.settle_seconds == 0, "a rinse broke into a settling run");
+    EXPECT_OR(seen.rinse_seconds > 0 || call->from % MINUTE == 0, "a rinse began within a minute");
+    seen.rinse_seconds += call->seconds;
+    EXPECT_OR(seen.rinse_seconds <= 3 * MINUTE, "a rinse lasted over three minutes");
   } else if (is_settling) {
-    expect(seen.rinse_seconds > 0, "a settling run had no rinse, or lasted too long");
-    expect(controls->speed_percent == 100 && !controls->roof_open, "a settling run was slowed, or had the roof open");
-    expect(controls->intakes.skimmer && !controls->intakes.wall && !controls->intakes.floor_drain,
-           "a settling run didn't draw through the skimmer alone");
+    EXPECT_OR(seen.rinse_seconds > 0, "a settling run had no rinse, or lasted too long");
+    EXPECT_OR(controls->speed_percent == 100 && !controls->roof_open, "a settling run was slowed, or had the roof open");
+    EXPECT_OR(controls->intakes.skimmer && !controls->intakes.wall && !controls->intakes.floor_drain,
+              "a settling run didn't draw through the skimmer alone");
     if (seen.settle_seconds == 0 && seen.rinse_seconds < 3 * MINUTE) {
-      expect(!is_enough_to_rinse(before->liters), "a rinse ended early with water to spare");
-      expect(controls->tap_open == has_room_for_tap(before), "a rinse that ended early didn't begin a refill");
+      EXPECT_OR(!is_enough_to_rinse(call->before->liters), "a rinse ended early with water to spare");
+      EXPECT_OR(controls->tap_open == has_room_for_tap(call->before),
+                "a rinse that ended early didn't begin a refill");
       seen.awaits_refill = true;
     }
 
-    seen.settle_seconds += seconds;
-    expect(seen.settle_seconds <= 30, "a settling run lasted over 30 seconds");
+    seen.settle_seconds += call->seconds;
+    EXPECT_OR(seen.settle_seconds <= 30, "a settling run lasted over 30 seconds");
     if (seen.settle_seconds == 30) seen.rinse_seconds = seen.settle_seconds = seen.rinse_liters = 0;
   } else {
-    expect(seen.rinse_seconds == 0, "a rinse wasn't followed at once by 30 seconds of settling");
-    expect(wasted == 0, "water went to waste with no rinse or settling run");
+    EXPECT_OR(seen.rinse_seconds == 0, "a rinse wasn't followed at once by 30 seconds of settling");
+    EXPECT_OR(wasted == 0, "water went to waste with no rinse or settling run");
   }
 
-  if (now->liters > before->liters) seen.awaits_refill = false;
+  if (call->after->liters > call->before->liters) seen.awaits_refill = false;
 }
-
-static bool is_roof_worth_it(const pool_Weather *weather, double pool_celsius);
 
 // It tries both ways on a copy of the pool, as that is at the start of the call.
-static void watch_roof(pool_Pool pool, int64_t seconds, const pool_Weather *weather, const pool_Controls *controls) {
-  pool_Controls shut = *controls, open = *controls;
+static void watch_roof(const Call *call) {
+  pool_Pool pool = *call->pool_before;
+  pool_Controls shut = *call->controls, open = *call->controls;
   shut.roof_open = false;
   open.roof_open = true;
-  pool_Report direct = pool_Pool_advance(&pool, 0, weather, &(pool_Tariff){0}, &shut).ok;
-  pool_Report by_roof = pool_Pool_advance(&pool, 0, weather, &(pool_Tariff){0}, &open).ok;
+  pool_Report direct = pool_Pool_advance(&pool, 0, call->weather, &(pool_Tariff){0}, &shut).ok;
+  pool_Report by_roof = pool_Pool_advance(&pool, 0, call->weather, &(pool_Tariff){0}, &open).ok;
 
-  bool is_wanted = direct.pump.state == pool_PumpState_pumping && is_roof_worth_it(weather, direct.celsius);
-  expect(controls->roof_open == (is_wanted && 4 * by_roof.pump.flow_m3h >= direct.pump.flow_m3h),
-         "the roof wasn't open just when the sun and the flow were enough");
-  if (is_wanted && !controls->roof_open) seen.seconds_of_missed_sun += seconds;
+  bool is_wanted = direct.pump.state == pool_PumpState_pumping && is_roof_worth_it(call->weather, direct.celsius);
+  EXPECT_OR(call->controls->roof_open == (is_wanted && 4 * by_roof.pump.flow_m3h >= direct.pump.flow_m3h),
+            "the roof wasn't open just when the sun and the flow were enough");
+  if (is_wanted && !call->controls->roof_open) seen.seconds_of_missed_sun += call->seconds;
 }
 
-static pool_ReportOrOutOfRange watched_advance(pool_Pool *pool, int64_t seconds, const pool_Weather *weather,
-                                               const pool_Tariff *tariff, const pool_Controls *controls) {
-  if (seconds > 0 && controls->pump_on && controls->filter_valve == pool_FilterValve_filter) {
-    watch_roof(*pool, seconds, weather, controls);
+static void watch_call(const Call *call) {
+  const pool_Controls *controls = call->controls;
+  const pool_Report *before = call->before, *after = call->after;
+  if (controls->pump_on && controls->filter_valve == pool_FilterValve_filter) watch_roof(call);
+  if (call->from % MINUTE == 0 && before->warnings.refill) {
+    EXPECT_OR(controls->tap_open == has_room_for_tap(before), "the refill warning didn't open the tap");
   }
 
-  pool_Report before = pool_Pool_report(pool);
-  pool_ReportOrOutOfRange result = pool_Pool_advance(pool, seconds, weather, tariff, controls);
-  expect(result.kind == pool_ReportOrOutOfRange_ok, "a call was refused");
-
-  if (seconds > 0 && seen.seconds % MINUTE == 0 && before.warnings.refill) {
-    expect(controls->tap_open == has_room_for_tap(&before), "the refill warning didn't open the tap");
-  }
-
-  pool_Report now = result.ok;
-  seen.seconds += seconds;
-  seen.seconds_unrinsed = now.warnings.rinse_filter ? seen.seconds_unrinsed + seconds : 0;
-  if (now.ledger.waste > before.ledger.waste && !can_rinse_after_any_refill()) seen.seconds_unrinsed = 0;
-  expect(now.ledger.overflow - before.ledger.overflow <= now.ledger.rain - before.ledger.rain,
-         "tap water went over the rim");
-  expect(seen.seconds_unrinsed < 2 * DAY || !can_ever_rinse(), "a full filter wasn't rinsed for two days");
-  expect(now.pump_time.no_suction_seconds == 0, "the pump ran dry");
-  expect(now.pump_time.blocked_seconds == 0, "the pump ran blocked");
-  expect(now.level_mm >= farmhouse.basin.skimmer_mm, "the skimmer was uncovered");
-  expect(controls->filter_valve != pool_FilterValve_rinse || controls->speed_percent == 100, "a rinse was slowed");
-  if (seconds > 0) watch_rinse(seconds, controls, &before, &now);
-  return result;
+  seen.seconds_unrinsed = after->warnings.rinse_filter ? seen.seconds_unrinsed + call->seconds : 0;
+  if (after->ledger.waste > before->ledger.waste && !can_rinse_after_any_refill()) seen.seconds_unrinsed = 0;
+  EXPECT_OR(after->ledger.overflow - before->ledger.overflow <= after->ledger.rain - before->ledger.rain,
+            "tap water went over the rim");
+  EXPECT_OR(seen.seconds_unrinsed < 2 * DAY || !can_ever_rinse(), "a full filter wasn't rinsed for two days");
+  EXPECT_OR(after->pump_time.no_suction_seconds == 0, "the pump ran dry");
+  EXPECT_OR(after->pump_time.blocked_seconds == 0, "the pump ran blocked");
+  EXPECT_OR(after->level_mm >= farmhouse.basin.skimmer_mm, "the skimmer was uncovered");
+  EXPECT_OR(controls->filter_valve != pool_FilterValve_rinse || controls->speed_percent == 100, "a rinse was slowed");
+  watch_rinse(call);
 }
 
-#define pool_Pool_advance watched_advance
-#define main season_main
-#include "season.c"
-#undef main
+static void watch_season(char *timer) {
+  run_season(timer);
+  EXPECT_OR(printed.rinses == seen.rinses, "the row doesn't count once each rinse that sent water to waste");
 
-static void watch_season(const char *timer) {
-  FILE *row = tmpfile();
-  expect(row && dup2(fileno(row), STDOUT_FILENO) >= 0, "the row couldn't be captured");
-  seen = (struct Seen){0};
-  try_timer(timer, 0, read_timer(timer), summer_peak_mm_per_hour);
-  fflush(stdout);
-  rewind(row);
-
-  int rinses, hours = 0;
-  expect(fscanf(row, "%*s %*d %*d %*f %*f %*f %d %*d %*f %*d %*f", &rinses) == 1 && rinses == seen.rinses,
-         "the row doesn't count once each rinse that sent water to waste");
-  bool has_line = fscanf(row, " The pump was too slow for the roof during %d", &hours) == 1;
-  expect(has_line == (seen.seconds_of_missed_sun >= HOUR) && hours == seen.seconds_of_missed_sun / HOUR,
-         "the hours when the pump was too slow for the roof are wrong");
-  expect(seen.seconds == SEASON_DAYS * DAY, "time was lost or run twice");
-  fclose(row);
+  int hours = 0;
+  bool has_line = sscanf(printed.lines, " The pump was too slow for the roof during %d", &hours) == 1;
+  EXPECT_OR(has_line == (seen.seconds_of_missed_sun >= HOUR) && hours == seen.seconds_of_missed_sun / HOUR,
+            "the hours when the pump was too slow for the roof are wrong");
 }
 
 static void use_farmhouse_with(int64_t surface_m2, int64_t refill_mm) {
-  farmhouse = committed_farmhouse;
+  use_farmhouse();
   farmhouse.basin.surface_m2 = surface_m2;
   farmhouse.basin.refill_mm = refill_mm;
-  first_of_may = committed_first_of_may;
   first_of_may.liters = 1400 * surface_m2;
 }
 
 static void test_farmhouse_with(int64_t surface_m2, int64_t refill_mm) {
   use_farmhouse_with(surface_m2, refill_mm);
-  const char *timers[] = {"10-18", "0-24", "0-8"};
+  char *timers[] = {"10-18", "0-24", "0-8"};
   for (int i = 0; i < 3; i++) {
     watch_season(timers[i]);
-    expect(seen.rinses > 0, "the filter was never rinsed");
+    EXPECT_OR(seen.rinses > 0, "the filter was never rinsed");
   }
 }
-
-static int64_t draw(int64_t low, int64_t high) { return low + lrand48() % (high - low + 1); }
 
 // The tap can keep up with the sun, and there's enough water between the mark and the skimmer for a rinse.
 static void draw_pool(int64_t mm_above_mark) {
@@ -190,7 +151,7 @@ static void draw_pool(int64_t mm_above_mark) {
 }
 
 static void test_drawn_pools(void) {
-  const char *timers[] = {"0-24", "10-18", "22-6"};
+  char *timers[] = {"0-24", "10-18", "22-6"};
   const int64_t mm_above_mark[] = {0, 1, 2, 20, 60, 150, 300};
   for (int i = 0; i < 42; i++) {
     draw_pool(mm_above_mark[i % 7]);
@@ -212,7 +173,7 @@ static void draw_tight_pool(int64_t surface_m2, int64_t mm_below_mark, int64_t m
 }
 
 static void test_drawn_tight_pools(void) {
-  const char *timers[] = {"0-24", "10-18", "22-6"};
+  char *timers[] = {"0-24", "10-18", "22-6"};
   const int64_t surfaces_m2[] = {12, 1, 2, 6, 32, 100}, mm_above_mark[] = {150, 0, 2, 20};
   for (int i = 0; i < 48; i++) {
     int64_t surface_m2 = surfaces_m2[i % 6];
@@ -254,18 +215,13 @@ static void watch_every_level(const char *timer, int64_t most_liters) {
   for (int64_t liters = 10; liters <= most_liters; liters++) {
     first_of_may.liters = farmhouse.basin.skimmer_mm * farmhouse.basin.surface_m2 + liters;
     first_of_may.celsius = 29;
-
-    seen = (struct Seen){0};
-    Season season = new_season(read_timer(timer), summer_peak_mm_per_hour);
-    for (int minute = -1; minute < 9; minute++) run_minute(&season, 80, 15 * 60 + minute);
-
-    expect(seen.seconds == 10 * MINUTE, "time was lost or run twice");
-    expect(season.tally.rinses == seen.rinses, "a rinse and its settling run weren't counted once");
-    expect(season.tally.seconds_too_slow_for_roof == seen.seconds_of_missed_sun, "the seconds of missed sun are wrong");
+    Tally tally = run_minutes(timer, 80, 15 * 60 - 1, 10);
+    EXPECT_OR(tally.rinses == seen.rinses, "a rinse and its settling run weren't counted once");
+    EXPECT_OR(tally.seconds_too_slow_for_roof == seen.seconds_of_missed_sun, "the seconds of missed sun are wrong");
     rinses += seen.rinses;
   }
 
-  expect(rinses > 0, "the filter was never rinsed");
+  EXPECT_OR(rinses > 0, "the filter was never rinsed");
 }
 
 // These rinses end at every second, so their settling runs cross a minute's end, and the timer's, at every point.

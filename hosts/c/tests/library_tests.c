@@ -4,15 +4,8 @@
 #include <stdlib.h>
 #include <string.h>
 
-#include "farmhouse.h"
-
-#define EXPECT(condition) expect(condition, #condition, __LINE__)
-
-static void expect(bool is_true, const char *condition, int line) {
-  if (is_true) return;
-  fprintf(stderr, "tests.c:%d: failed: %s\n", line, condition);
-  exit(1);
-}
+#include "../farmhouse.h"
+#include "check.h"
 
 // The air is too damp for the pool to evaporate.
 static const pool_Weather still = {.air_celsius = 20, .humidity_percent = 100};
@@ -158,9 +151,6 @@ static void test_a_bad_valve_position_is_refused_and_changes_nothing(void) {
 
   run(&pool, HOUR, still, idle);
 }
-
-// Whether it rounds to the figure that's shown, whose last digit is worth `unit`.
-static bool rounds_to(double actual, double shown, double unit) { return fabs(actual - shown) <= unit / 2; }
 
 static pool_Controls filtering_at(int64_t speed_percent) {
   return (pool_Controls){.pump_on = true, .intakes.skimmer = true, .speed_percent = speed_percent};
