@@ -55,6 +55,7 @@ static void run_with_slowest_tap(char *timer) {
 // The pool is too small to spare a whole rinse, so each takes all that it may, and the filter needs many. The first
 // comes before a wind, with the water as warm as README.md allows for, or nearly.
 static void test_no_rinse_leaves_the_pump_dry(void) {
+  seed_draws(0x1330e);
   for (int i = 0; i < 30; i++) {
     use_farmhouse();
     summer.wind_m_per_second = draw(3, 12);
@@ -87,6 +88,7 @@ static void test_peak_evaporation(void) {
 
 // Some of these pools start so low, in so much rain, that they gain water over the season.
 static void test_net_water_is_what_was_lost(void) {
+  seed_draws(0xbe8c6c6c01c8);
   int gains = 0, overflows = 0;
   for (int i = 0; i < 30; i++) {
     use_farmhouse();
@@ -116,6 +118,7 @@ static void test_half_cents(void) {
 
 // Every call is watched for a roof that's open in vain. And if sun was missed, a roof within reach has to get it.
 static void test_only_useful_sun_counts(void) {
+  seed_draws(0xbaf7a093ba9a);
   const double areas_m2[] = {20, 0.25, 0};
   for (int i = 0; i < 18; i++) {
     use_farmhouse();
@@ -139,6 +142,7 @@ static void test_only_useful_sun_counts(void) {
 
 // These filters stay full for every reason, and for several at once. watch_season checks the line.
 static void test_owner_is_told_of_a_full_filter(void) {
+  seed_draws(0x162fb7c1da62);
   char *timers[] = {"10-18", "0-24", "22-6", "10-18@50", "14-15", "0-0"};
   int told = 0, told_third = 0, seasons = 60;
   for (int i = 0; i < seasons; i++) {
@@ -170,7 +174,6 @@ static void test_owner_is_told_of_a_full_filter(void) {
 }
 
 int main(void) {
-  srand48(1);
   test_no_rinse_leaves_the_pump_dry();
   test_peak_evaporation();
   test_net_water_is_what_was_lost();

@@ -59,6 +59,9 @@ static void use_farmhouse(void) {
   summer = (struct Summer){0};
 }
 
+// Each test that draws has a seed of its own, so its pools don't depend on which tests ran before it.
+static inline void seed_draws(uint64_t seed) { seed48((unsigned short[]){seed, seed >> 16, seed >> 32}); }
+
 static inline int64_t draw(int64_t low, int64_t high) { return low + lrand48() % (high - low + 1); }
 
 // ---- Watching the calls ----

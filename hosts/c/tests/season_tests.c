@@ -151,6 +151,7 @@ static void draw_pool(int64_t mm_above_mark) {
 }
 
 static void test_drawn_pools(void) {
+  seed_draws(0x1330e);
   char *timers[] = {"0-24", "10-18", "22-6"};
   const int64_t mm_above_mark[] = {0, 1, 2, 20, 60, 150, 300};
   for (int i = 0; i < 42; i++) {
@@ -173,6 +174,7 @@ static void draw_tight_pool(int64_t surface_m2, int64_t mm_below_mark, int64_t m
 }
 
 static void test_drawn_tight_pools(void) {
+  seed_draws(0x89aafdacc492);
   char *timers[] = {"0-24", "10-18", "22-6"};
   const int64_t surfaces_m2[] = {12, 1, 2, 6, 32, 100}, mm_above_mark[] = {150, 0, 2, 20};
   for (int i = 0; i < 48; i++) {
@@ -195,6 +197,7 @@ static void test_high_roofs(void) {
 
 // Every other pool is tight. Each runs at one speed all day, and may run at another in the sun.
 static void test_drawn_speeds(void) {
+  seed_draws(0xafaed45d69fa);
   for (int i = 0; i < 24; i++) {
     if (i % 2) draw_tight_pool(12, draw(1, 25), 150);
     else draw_pool(150);
@@ -250,7 +253,6 @@ static void test_rinses_of_every_length(void) {
 }
 
 int main(void) {
-  srand48(1);
   test_drawn_pools();
   test_drawn_tight_pools();
   test_farmhouse_with(12, 1350);
