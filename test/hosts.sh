@@ -24,5 +24,3 @@ run old_daemon >"$work/old_daemon.txt"
 diff hosts/c/tests/old_daemon.txt "$work/old_daemon.txt" || fail "the old daemon's reports have changed"
 
 run season_tests
-run settling_tests
-run own_summer_tests

@@ -1,4 +1,4 @@
-// Runs season.c on a pool and a summer that a test can change, shows each call of the library to the test program,
+// Runs season.c on a pool and a summer that a test can change, shows each call of the library to season_tests.c,
 // and reads back what's printed.
 #ifndef TESTS_RIG_H
 #define TESTS_RIG_H
@@ -52,17 +52,22 @@ static pool_Tariff tariff_at(int day, int hour) {
   return tariff;
 }
 
+// A test sets this if its pool may have a slow tap, a low start or a weak rinse. The pump may then run dry, the filter
+// may wait, and a rinse may leave a larger reserve. All the other checks still hold.
+static bool may_fall_behind;
+
 // Goes back to the farmhouse and the made-up summer.
 static void use_farmhouse(void) {
   farmhouse = committed_farmhouse;
   first_of_may = committed_first_of_may;
   summer = (struct Summer){0};
+  may_fall_behind = false;
 }
 
 // Each test that draws has a seed of its own, so its pools don't depend on which tests ran before it.
-static inline void seed_draws(uint64_t seed) { seed48((unsigned short[]){seed, seed >> 16, seed >> 32}); }
+static void seed_draws(uint64_t seed) { seed48((unsigned short[]){seed, seed >> 16, seed >> 32}); }
 
-static inline int64_t draw(int64_t low, int64_t high) { return low + lrand48() % (high - low + 1); }
+static int64_t draw(int64_t low, int64_t high) { return low + lrand48() % (high - low + 1); }
 
 // ---- Watching the calls ----
 
@@ -82,9 +87,12 @@ static struct Latest {
   pool_Tariff tariff;
 } latest;
 
-// The test program defines these two.
+// season_tests.c defines these two.
 static void forget_calls(void);
 static void watch_call(const Call *call);
+
+// A test may set this to see the calls too.
+static void (*extra_watcher)(const Call *call);
 
 static pool_ReportOrOutOfRange watched_advance(pool_Pool *pool, int64_t seconds, const pool_Weather *weather,
                                                const pool_Tariff *tariff, const pool_Controls *controls) {
@@ -94,9 +102,11 @@ static pool_ReportOrOutOfRange watched_advance(pool_Pool *pool, int64_t seconds,
   if (seconds == 0) return result;
 
   pool_Report before = pool_Pool_report(&pool_before);
-  watch_call(&(Call){.from = latest.time, .to = latest.time + seconds, .seconds = seconds, .weather = weather,
-                     .controls = controls, .pool_before = &pool_before, .before = &before, .after = &result.ok});
-  latest = (struct Latest){.time = latest.time + seconds, .report = result.ok, .tariff = *tariff};
+  Call call = {.from = latest.time, .to = latest.time + seconds, .seconds = seconds, .weather = weather,
+               .controls = controls, .pool_before = &pool_before, .before = &before, .after = &result.ok};
+  watch_call(&call);
+  if (extra_watcher) extra_watcher(&call);
+  latest = (struct Latest){.time = call.to, .report = result.ok, .tariff = *tariff};
   return result;
 }
 
@@ -116,6 +126,10 @@ static struct Printed {
   double net_euros;
   const char *lines;  // Those under the row.
 } printed;
+
+// season_tests.c defines these too. One follows a whole season, and the other a few minutes.
+static void check_table(void);
+static void check_tally(const Tally *tally);
 
 static const char *current_timer;
 
@@ -164,15 +178,16 @@ static void run_season(char *timer) {
   capture_table(timer);
   read_table();
   EXPECT_OR(latest.time == SEASON_DAYS * DAY, "time was lost or run twice");
+  check_table();
 }
 
 // Runs a few minutes of the made-up summer, from that minute of that day.
-static inline Tally run_minutes(const char *timer, int day, int first_minute, int minutes) {
+static void run_minutes(const char *timer, int day, int first_minute, int minutes) {
   begin_run(timer);
   Season season = new_season(read_timer(timer), summer_peak_mm_per_hour);
   for (int i = 0; i < minutes; i++) run_minute(&season, day, first_minute + i);
   EXPECT_OR(latest.time == minutes * MINUTE, "time was lost or run twice");
-  return season.tally;
+  check_tally(&season.tally);
 }
 
 #endif

@@ -1,4 +1,7 @@
-// Follows season.c's rinses and settling runs on the farmhouse, and compares them with the owner's figures.
+// The farmhouse's rinses and settling runs match the owner's figures, to the second and the liter.
+#ifndef TESTS_SETTLING_TESTS_H
+#define TESTS_SETTLING_TESTS_H
+
 #include "rig.h"
 
 // A stretch of time in which the pump and the filter valve stay the same. Times are seconds into the season.
@@ -11,9 +14,7 @@ enum { MAX_RUNS = 1000 };
 static Run runs[MAX_RUNS];
 static int run_count;
 
-static void forget_calls(void) { run_count = 0; }
-
-static void watch_call(const Call *call) {
+static void record_call(const Call *call) {
   int64_t valve = call->controls->filter_valve, speed = call->controls->pump_on ? call->controls->speed_percent : 0;
   const Run *last = run_count > 0 ? &runs[run_count - 1] : NULL;
   if (!last || last->valve != valve || last->speed != speed) {
@@ -25,6 +26,14 @@ static void watch_call(const Call *call) {
   runs[run_count - 1].end = *call->after;
 }
 
+// Fills `runs` from a whole season.
+static void record_season(char *timer) {
+  run_count = 0;
+  extra_watcher = record_call;
+  run_season(timer);
+  extra_watcher = NULL;
+}
+
 static bool is_run(const Run *run, pool_FilterValve valve, int speed, int64_t from, int64_t to) {
   return run->valve == valve && run->speed == speed && run->from == from && run->to == to;
 }
@@ -32,7 +41,7 @@ static bool is_run(const Run *run, pool_FilterValve valve, int speed, int64_t fr
 static void test_one_rinse(void) {
   use_farmhouse();
   first_of_may.dust.in_filter_grams = 200;
-  run_season("0-8@50");
+  record_season("0-8@50");
   EXPECT(is_run(&runs[0], pool_FilterValve_rinse, 100, 0, 180));
   EXPECT(is_run(&runs[1], pool_FilterValve_waste, 100, 180, 210));
   EXPECT(is_run(&runs[2], pool_FilterValve_filter, 50, 210, 8 * HOUR));
@@ -48,7 +57,7 @@ static void test_filter_that_needs_three_rinses(void) {
   use_farmhouse();
   first_of_may.dust.in_filter_grams = 500;
   farmhouse.filter.rinse_liters = 2000;
-  run_season("0-8@50");
+  record_season("0-8@50");
 
   const int64_t liters[] = {431, 922, 1484};
   const double grams[] = {361.8, 212.4, 107.1};
@@ -68,7 +77,7 @@ static void test_filter_that_needs_three_rinses(void) {
 
 static void test_settling_after_hours(void) {
   use_farmhouse();
-  run_season("14-18");
+  record_season("14-18");
   const Run *last_rinse = &runs[run_count - 1];
   while (last_rinse > runs && last_rinse->valve != pool_FilterValve_rinse) last_rinse--;
 
@@ -80,21 +89,23 @@ static void test_settling_after_hours(void) {
 
 static void test_waste_of_a_season(void) {
   use_farmhouse();
-  run_season("0-24@40,10-18@70");
+  record_season("0-24@40,10-18@70");
   EXPECT(runs[run_count - 1].end.ledger.waste == 4402);
 }
 
 static void test_pump_that_never_runs(void) {
   use_farmhouse();
-  run_season("0-0");
+  record_season("0-0");
   EXPECT(run_count == 1);
   EXPECT(runs[0].end.cost.kwh == 0 && runs[0].end.ledger.waste == 0 && runs[0].end.ledger.tap == 22725);
 }
 
-int main(void) {
+static void run_settling_tests(void) {
   test_one_rinse();
   test_filter_that_needs_three_rinses();
   test_settling_after_hours();
   test_waste_of_a_season();
   test_pump_that_never_runs();
 }
+
+#endif
