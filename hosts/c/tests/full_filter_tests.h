@@ -75,7 +75,26 @@ static void test_owner_is_told_of_a_full_filter(void) {
   run_season("0-24");
 }
 
+// This is one of the drawn tight pools, with 108 liters above its skimmer. It's rinsed often, but only for a moment.
+static void test_filter_that_stays_full_through_its_rinses(void) {
+  use_farmhouse();
+  farmhouse.basin = (pool_Basin){.surface_m2 = 12, .rim_mm = 1187, .skimmer_mm = 1178, .refill_mm = 1187};
+  farmhouse.pump = (pool_Pump){.shutoff_kpa = 192, .shutoff_watts = 500, .max_flow_m3h = 16, .max_flow_watts = 900};
+  farmhouse.filter.capacity_grams = 84;
+  farmhouse.filter.rinse_liters = 390;
+  farmhouse.filter.rinse_flow_m3h = 0;
+  farmhouse.panels.area_m2 = 24;
+  farmhouse.tap_liters_per_minute = 10.32;
+  first_of_may = (pool_Start){.liters = 1187 * 12, .celsius = 18, .dust.in_filter_grams = 168};
+
+  run_season("22-6");
+  EXPECT(can_ever_rinse() && !can_rinse_after_any_refill());
+  EXPECT(printed.rinses == 321);
+  EXPECT(!strcmp(printed.lines, "  The filter stayed full for 2 days in a row.\n"));
+}
+
 static void run_full_filter_tests(void) {
+  test_filter_that_stays_full_through_its_rinses();
   test_owner_is_told_of_a_full_filter();
 }
 
