@@ -9,6 +9,15 @@
 
 static int64_t seconds_of_missed_sun;
 
+// This checks the daemon's rule, so it mustn't call that, or share its constants.
+static bool is_sun_useful(const pool_Weather *weather, double pool_celsius) {
+  pool_Panels panels = farmhouse.panels;
+  if (panels.area_m2 == 0 || pool_celsius >= 30) return false;
+
+  double above_air = pool_celsius - weather->air_celsius;
+  return panels.efficiency * weather->sun_watts_per_m2 - panels.loss_watts_per_m2_kelvin * above_air > 100;
+}
+
 // It tries the controls on a copy of the pool, as that is at the start of the call.
 static pool_Duty duty_with_roof(bool is_open, const Call *call) {
   pool_Pool pool = *call->pool_before;
@@ -23,7 +32,7 @@ static void watch_roof(const Call *call) {
   EXPECT_OR(call->after->pump_time.blocked_seconds == 0, "the pump ran blocked");
 
   bool is_filtering = call->controls->pump_on && call->controls->filter_valve == pool_FilterValve_filter;
-  if (!is_filtering || !is_roof_worth_it(call->weather, call->before->celsius)) {
+  if (!is_filtering || !is_sun_useful(call->weather, call->before->celsius)) {
     EXPECT_OR(!is_open, "the roof was open with no useful sun, or while the pump wasn't filtering");
     return;
   }
