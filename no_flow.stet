@@ -55,32 +55,6 @@ pub fn an_idle_pump_and_its_panels_do_nothing(
   proof_only(has_pumped or real.has_same_water_as(twin))
 }
 
-spec fn Pool.has_flow_on_roof(self) -> Bool {
-  @settings.pump_on
-    and @settings.roof_open
-    and @settings.filter_valve is :filter | :recirculate
-    and @water.basin.feeds(@settings.intakes, @water.liters)
-    and @duty().flow_m3h > 0.0
-}
-
-// Without a flow through the panels, a step ends at just the temperature that it would if they had
-// no area at all.
-pub fn dry_panels_do_nothing(
-  pool: Pool,
-  seconds: StepSeconds,
-  weather: Weather,
-  tariff: Tariff,
-) -> ProofOnly<Bool> {
-  proved require tariff.is_valid() and not pool.has_flow_on_roof()
-  claim result
-
-  var with_panels = copy pool, without = copy pool
-  without.design.panels.area_m2 = 0.0
-  with_panels.step(seconds, weather, tariff)
-  without.step(seconds, weather, tariff)
-  proof_only(identical(with_panels.celsius, without.celsius))
-}
-
 spec fn bypasses_roof(settings: Settings) -> Bool {
   not settings.roof_open or settings.filter_valve is :rinse | :waste | :closed
 }

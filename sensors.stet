@@ -34,16 +34,3 @@ pub fn humidity_just_over_100_counts_as_100(
   twin = pool.outcome(seconds, saturated, tariff, controls)
   proof_only(identical(real, twin))
 }
-
-// Returns the pool after a call, and the call's report unless it was refused.
-fn Pool.outcome(
-  self,
-  seconds: Int,
-  weather: Weather,
-  tariff: Tariff,
-  controls: Controls,
-) -> (Pool, Report?) {
-  var pool = copy self
-  report = pool.advance(seconds, weather, tariff, controls) catch _ { return (pool, none) }
-  (pool, report)
-}

@@ -33,6 +33,20 @@ fn Pool.stepped(self, seconds: StepSeconds, weather: Weather, tariff: Tariff) ->
   pool
 }
 
+// Lets a law compare two calls of `advance`. Returns the pool after a call, and the call's report
+// unless it was refused.
+fn Pool.outcome(
+  self,
+  seconds: Int,
+  weather: Weather,
+  tariff: Tariff,
+  controls: Controls,
+) -> (Pool, Report?) {
+  var pool = copy self
+  report = pool.advance(seconds, weather, tariff, controls) catch _ { return (pool, none) }
+  (pool, report)
+}
+
 // Every joule that the pump takes is billed, wherever the valves send its water.
 spec fn Pool.counts_electricity(self, before: Pool, joules: F64) -> Bool {
   @electricity_meter.accounts_for(
