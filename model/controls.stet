@@ -19,7 +19,9 @@ pub table FilterValve | passes_sand: Bool | outlet: Outlet {
   closed              | false             | :nowhere
 }
 
-// Returns the position that has this number, or refuses a number that none has.
+// Returns the position that has this number, or refuses a number that none has. No C program has
+// to call this. It's exported because pool.h only declares the types that an export uses, and would
+// otherwise lose FilterValve's constants.
 export fn FilterValve.at(position: Int) -> FilterValve fails OutOfRange {
   claim succeeds == (0 <= position <= 4)
   claim if succeeds { Int(result) == position }

@@ -39,6 +39,8 @@ pub type Field =
   | electricity_per_kwh
   | water_per_m3
   | filter_valve
+  // A daemon may rely on a field's number, which is its position here. So these three are out of
+  // order, to keep the numbers of those above, and a new field has to go last too.
   | speed_percent
   | fixed_watts
   | filter_rinse_flow_m3h

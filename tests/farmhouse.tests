@@ -13,6 +13,10 @@ pub const minute = 60
 pub const hour = 3600
 
 // 8 m by 4 m, which holds 32 liters for each millimeter.
+//
+// This isn't quite the farmhouse of hosts/c/farmhouse.h. Its pipes cost 120 kPa, not 60, so that
+// past the filter the pump gives exactly 10 m³/h for 700 W, and figures are easy to work out by
+// hand. It also has no fixed power, and rinses well at any flow.
 pub const design = Design {
   basin: Basin {
     surface_m2: 32,
