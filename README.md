@@ -147,7 +147,7 @@ All of `season` is only tested. Its tests run a few hundred summers with differe
 - Each rinse is followed by its whole settling run and is counted once, and nothing else goes to waste.
 - No rinse leaves the pump dry, within the limits above, and the pump is never blocked.
 - The tap opens at the refill warning, and never overflows the pool.
-- A full filter is rinsed within two days, if the pool and the tap have the water for it.
+- A full filter is rinsed within two days, if the timer runs the pump and the pool and the tap have the water for it.
 - The roof is open just when the sun is useful and the flow is enough.
 - The net water and the lines under a row match what happened.
 - A mistyped timer, a number that's out of range, and a fraction where the pool takes a whole number are refused.

@@ -45,7 +45,7 @@ static void watch_rinses(const Call *call) {
   rinses_seen.count += rinses_seen.liters == 0 && wasted > 0;
   rinses_seen.liters += wasted;
 
-  EXPECT_OR(call->controls->pump_on || valve == pool_FilterValve_filter, "the pump was off for a rinse or settling run");
+  EXPECT_OR(call->controls->pump_on || valve == pool_FilterValve_filter, "a rinse or settling run had no pump");
   if (valve == pool_FilterValve_rinse) {
     watch_rinsing(&rinses_seen, call);
   } else if (valve == pool_FilterValve_waste) {
